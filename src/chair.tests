@@ -1,0 +1,56 @@
+fn chair_from(kind: Design, seed: u64) -> Chair {
+  var rng = random.new(seed)
+  Chair(kind, edit rng)
+}
+
+// Every joint is firm but one.
+fn softnesses(chair: Chair, soft: Size, softness: Softness) -> List<Softness> {
+  List.filled_by(chair.joint_count(), at => if at == soft { softness } else { 0 })
+}
+
+fn most_stressed(chair: Chair, lean: Lean) -> Size {
+  stresses = List.filled_by(chair.joint_count(), at => chair.stress(at, lean, 100_000))
+  stresses.find_max_by(stress => stress) else panic("a chair has joints")
+}
+
+test "every chair can be rated, and can be broken at its weak joint" (kind: Design, seed: u64) {
+  chair = chair_from(kind, seed)
+  leans = List.filled_by(7, at => Lean(at - 3))
+  expect leans.all(lean => 34 <= chair.limit_kg(lean) <= chair.limit_kg(chair.best_lean()))
+  expect leans.any(
+    lean => chair.limit_kg(lean) < 103 and most_stressed(chair, lean) == chair.weak_joint
+  )
+}
+
+test "a weak backrest is spared by leaning forward, and a weak front leg by leaning back" {
+  kind = each(Design.kitchen, Design.bar_stool)
+  for seed in 0..60 {
+    chair = chair_from(kind, u64(seed))
+    name = chair.frame.junctions[chair.weak_joint].name
+    if name == "backrest" { expect chair.best_lean() > 0 }
+    if name == "front leg" { expect chair.best_lean() < 0 }
+  }
+}
+
+test "a joint halfway to breaking adds an eighth or more to the give" (
+  kind: Design,
+  seed: u64,
+  lean: Lean,
+) {
+  chair = chair_from(kind, seed)
+  for at in 0..chair.joint_count() {
+    give = chair.give(lean, 50_000, softnesses(chair, at, 500))
+    expect give >= 1.125 * chair.firm_give(lean, 50_000)
+  }
+}
+
+test "the give is how far the bent frame lets the sitter sink" (
+  kind: Design,
+  seed: u64,
+  lean: Lean,
+) {
+  chair = chair_from(kind, seed)
+  soft = softnesses(chair, most_stressed(chair, lean), 50)
+  sunk = chair.shape(lean, 20_000, soft).work(sitter_forces(lean))
+  expect (sunk / chair.give(lean, 20_000, soft) - 1.0).abs() < 1e-6
+}
