@@ -1,0 +1,97 @@
+// One chair's time under the ram, from its arrival until it's sold or wrecked.
+import ./chair { Chair }
+import ./joint { Joint, Softness }
+import ./ram { Drive, Grams, Lean, Ram, ticks_per_second }
+import ./rating { Record }
+
+// How long the belt waits for a chair.
+pub const ticks_allowed = 30 * ticks_per_second
+
+// `rated` holds kilograms, and `wrecked` the joint that broke.
+pub type Outcome = rated(Size) | wrecked(Size)
+
+pub type Command = drive(Drive) | lean_forward | lean_back
+
+// What the instruments read in one tick. `give` is in centimeters.
+pub data Reading { load: Grams, lean: Lean, give: F64, is_soft: Bool }
+
+pub type Trial {
+  pub readonly chair: Chair,
+  pub readonly ram: Ram,
+  pub readonly joints: List<Joint>,
+  pub readonly record: Record,
+  pub readonly readings: List<Reading> = [],
+  pub readonly outcome: Outcome? = none,
+}
+  // A wreck's broken joint was soft for the 24 ticks before the one in which it broke.
+  claim if @outcome is some(:wrecked(at)) { at < @joints.size and @joints[at].soft_ticks >= 25 }
+
+  // A chair is only rated once it's unloaded and whole, and then at the rating that it earned.
+  claim if @outcome is some(:rated(kg)) { kg == @record.rating and @ram.load == 0 }
+  claim @outcome is some(:wrecked(_)) or every joint in @joints { not joint.is_broken() }
+
+pub fn Trial.new(take chair: Chair) -> Trial {
+  joints = List.filled(chair.joint_count(), Joint.new())
+  Trial { chair, ram: Ram.new(), joints, record: Record.new() }
+}
+
+pub fn Trial.ticks_left(self) -> Size { max(ticks_allowed - @readings.size, 0) }
+
+pub fn Trial.softnesses(self) -> List<Softness> { @joints.map(joint => joint.softness) }
+
+pub fn Trial.is_soft(self) -> Bool { @joints.any(joint => joint.is_soft()) }
+
+pub fn Trial.give(self) -> F64 { @chair.give(@ram.lean, @ram.load, @softnesses()) }
+
+// Lifting the ram is final. Until there's a rating it only backs off, so that a stray key can't
+// give a chair away.
+pub fn Trial.obey(edit self, command: Command) {
+  claim identical(@chair, old @chair) and @outcome == old @outcome
+  claim @ram.load == old @ram.load and @ram.speed == old @ram.speed
+
+  if @outcome is not none or @ram.drive is :lift { return }
+  match command {
+    :drive(:lift) if @record.rating == 0 => @ram.drive = :back_off
+    :drive(drive) => @ram.drive = drive
+    :lean_forward => @ram.lean_forward()
+    :lean_back => @ram.lean_back()
+  }
+}
+
+pub fn Trial.tick(edit self) {
+  claim identical(@chair, old @chair)
+  claim if old @outcome is not none { identical(self, old self) }
+
+  // The record gets the ram's load in each tick that the chair survives.
+  claim if old @outcome is none and @outcome is not some(:wrecked(_)) {
+    @record.loads == old @record.loads + [@ram.load]
+  }
+
+  // A chair only breaks at a joint that's overloaded.
+  claim if old @outcome is none and @outcome is some(:wrecked(at)) {
+    @chair.stress(at, @ram.lean, @ram.load) > joint.full_strength
+  }
+
+  if @outcome is not none { return }
+  if @ticks_left() == 0 { @ram.drive = :lift }
+  @ram.tick()
+  broken = bear_load(edit @joints, @chair, @ram)
+  if broken is some(at) {
+    @outcome = :wrecked(at)
+  } else {
+    @record.add(@ram.load)
+    if @ram.drive is :lift and @ram.load == 0 { @outcome = :rated(@record.rating) }
+  }
+
+  @readings.push(Reading { load: @ram.load, lean: @ram.lean, give: @give(), is_soft: @is_soft() })
+}
+
+// Puts the ram's load on every joint for a tick, and returns a joint that broke under it.
+fn bear_load(edit joints: List<Joint>, chair: Chair, ram: Ram) -> Size? {
+  for at in 0..joints.size {
+    joints[at].bear(chair.stress(at, ram.lean, ram.load), chair.condition(at).onset)
+    if joints[at].is_broken() { return at }
+  }
+
+  none
+}

@@ -1,0 +1,138 @@
+import random
+import ./design { Design }
+
+fn trial_from(kind: Design, seed: u64) -> Trial {
+  var rng = random.new(seed)
+  Trial(Chair(kind, edit rng))
+}
+
+fn Trial.wait(edit self, ticks: Int) {
+  for _ in 0..ticks { @tick() }
+}
+
+fn Trial.lean_to(edit self, lean: Lean) {
+  for _ in 0..lean.abs() {
+    @obey(if lean > 0 { :lean_forward } else { :lean_back })
+  }
+
+  @wait(12)
+}
+
+// Brings the ram to rest at this whole load, or as near as it gets before the chair is done.
+fn Trial.load_to(edit self, kg: Int) {
+  while @outcome is none and (@ram.load < kg * 1000 or @ram.speed != 0) {
+    var pressed = copy @ram
+    pressed.drive = :press
+    pressed.tick()
+    is_short = @ram.resting_load() < kg * 1000 and pressed.resting_load() < (kg + 1) * 1000
+    @obey(:drive(if is_short { :press } else { :hold }))
+    @tick()
+  }
+
+  @obey(:drive(:hold))
+}
+
+test "a chair holds just under its limit, and breaks just over it" (
+  kind: Design,
+  seed: u64,
+  lean: Lean,
+) {
+  var trial = trial_from(kind, seed)
+  limit = trial.chair.limit_kg(lean)
+  trial.lean_to(lean)
+
+  // This stops a kilogram short, since the ram comes to rest somewhere within a kilogram.
+  trial.load_to(limit - 1)
+  trial.wait(60)
+  expect trial.outcome is none and trial.record.rating == limit - 1
+
+  if limit < ram.max_kg {
+    trial.load_to(limit + 1)
+    trial.wait(60)
+    expect trial.outcome is some(:wrecked(_)) and trial.record.rating <= limit
+  }
+}
+
+test "selling lifts the ram for good, and rates the chair" {
+  var trial = trial_from(:kitchen, 1)
+  trial.load_to(30)
+  trial.wait(60)
+  trial.obey(:drive(:lift))
+  trial.obey(:drive(:press))
+  trial.wait(20)
+  expect trial.outcome == :rated(30)
+}
+
+test "a chair can't be sold before it has a rating, and the ram backs off instead" {
+  var trial = trial_from(:kitchen, 1)
+  trial.obey(:drive(:press))
+  trial.wait(10)
+  trial.obey(:drive(:lift))
+  trial.wait(100)
+  expect trial.outcome is none and trial.ram.load == 0
+}
+
+test "the ram lifts when the time is up" {
+  var trial = trial_from(:kitchen, 1)
+  kg = each(0, 30)
+  trial.load_to(kg)
+  trial.wait(trial.ticks_left())
+  expect trial.outcome is none
+  trial.wait(20)
+  expect trial.outcome == :rated(kg)
+}
+
+test "selling at the last moment doesn't save a chair from the ram's momentum" {
+  var trial = trial_from(:kitchen, 1)
+  trial.load_to(10)
+  trial.wait(60)
+  trial.obey(:drive(:press))
+  while trial.softnesses().all(softness => softness < 800) { trial.tick() }
+  trial.obey(:drive(:lift))
+  expect trial.ram.drive is :lift
+  trial.wait(60)
+  expect trial.outcome is some(:wrecked(_))
+}
+
+test "rocking between two leans earns little more than the best steady lean" (
+  kind: Design,
+  seed: u64,
+  from: Lean,
+  period: u8,
+) {
+  var trial = trial_from(kind, seed)
+  best = trial.chair.limit_kg(trial.chair.best_lean())
+  trial.lean_to(from)
+  trial.obey(:drive(:press))
+  half = 4 + Int(period) % 12
+  for tick in 0..700 {
+    if tick % (2 * half) == 0 { trial.obey(:lean_forward) }
+    if tick % (2 * half) == half { trial.obey(:lean_back) }
+    if trial.ram.resting_load() > best * 1100 { trial.obey(:drive(:hold)) }
+    trial.tick()
+  }
+
+  expect trial.record.rating <= best * 105 / 100
+}
+
+test "however it's played, a chair leaves in time, and warns before it breaks" (
+  kind: Design,
+  seed: u64,
+  moves: List<(Command, u8)>,
+) {
+  var trial = trial_from(kind, seed)
+  trial.obey(:drive(:press))
+  for (command, pause) in moves {
+    trial.wait(Int(pause) % 64)
+    trial.obey(command)
+  }
+
+  trial.wait(700 - trial.readings.size)
+  match trial.outcome else panic("it's still under the ram") {
+    :rated(kg) => expect kg == trial.record.rating
+    :wrecked(_) => {
+      expect trial.readings.last_items(25).count(reading => reading.is_soft) == 25
+      expect trial.give() >= 1.44 * trial.chair.firm_give(trial.ram.lean, trial.ram.load)
+    }
+  }
+}
