@@ -1,0 +1,104 @@
+// A shift at the machine: a belt of chairs, and what each one earned.
+import random
+import ./chair { Chair }
+import ./design { Design }
+import ./ram { ticks_per_second }
+import ./trial { Command, Outcome, Trial }
+
+pub const chairs_per_shift = 8
+
+// How long the belt takes to bring a chair in, or to carry one out.
+pub const belt_ticks = 16
+
+// How long a verdict stays up whatever is pressed, since the key for moving on is also the key for
+// selling, and a chair may break just as it's pressed.
+const verdict_ticks = ticks_per_second
+
+pub type Stage = arriving | testing | verdict | leaving | over
+
+pub type Shift {
+  // All of the chairs are made before the shift starts.
+  pub readonly chairs: List<Chair>,
+  // One for each chair that has been tested, in order.
+  pub readonly outcomes: List<Outcome> = [],
+  pub readonly trial: Trial,
+  pub readonly stage: Stage = :arriving,
+  pub readonly stage_ticks: Size = 0,
+  // The chair that's at the machine.
+  pub readonly position: Size = 0,
+}
+  claim @position < @chairs.size and identical(@trial.chair, @chairs[@position])
+
+  // Each chair gets one outcome, when its trial ends, and the shift ends after the last chair's.
+  claim if @stage is :arriving | :testing {
+    @outcomes.size == @position and @trial.outcome is none
+  } else {
+    @outcomes.size == @position + 1 and @trial.outcome == @outcomes[@position]
+  }
+  claim if @stage is :over { @outcomes.size == @chairs.size }
+
+// Every design comes up once before any comes up again.
+pub fn Shift.new(seed: u64) -> Shift {
+  var rng = random.new(seed), chairs = List<Chair>(), designs = List<Design>()
+  while chairs.size < chairs_per_shift {
+    if designs.is_empty() { designs = rng.sample(Design.all, Design.all.size) }
+    chairs.push(Chair(designs.pop() else panic("there are designs"), edit rng))
+  }
+
+  Shift { trial: Trial(chairs[0]), chairs }
+}
+
+// A chair sells for a dollar a kilogram.
+pub fn price(outcome: Outcome) -> Size {
+  match outcome {
+    :rated(kg) => kg
+    :wrecked(_) => 0
+  }
+}
+
+pub fn Shift.takings(self) -> Int {
+  claim result == @outcomes.sum(outcome => if outcome is :rated(kg) { kg } else { 0 })
+
+  @outcomes.sum(outcome => price(outcome))
+}
+
+pub fn Shift.obey(edit self, command: Command) {
+  claim identical(@chairs, old @chairs) and @outcomes == old @outcomes
+
+  if @stage is :arriving | :testing { @trial.obey(command) }
+}
+
+pub fn Shift.can_move_on(self) -> Bool { @stage is :verdict and @stage_ticks >= verdict_ticks }
+
+pub fn Shift.move_on(edit self) {
+  claim identical(@chairs, old @chairs) and @outcomes == old @outcomes
+
+  if @can_move_on() { (@stage, @stage_ticks) = (:leaving, 0) }
+}
+
+pub fn Shift.tick(edit self) {
+  claim identical(@chairs, old @chairs)
+  claim every at, outcome in old @outcomes { at < @outcomes.size and @outcomes[at] == outcome }
+
+  @stage_ticks += 1
+  match @stage {
+    :arriving => if @stage_ticks >= belt_ticks { (@stage, @stage_ticks) = (:testing, 0) }
+    :testing => {
+      @trial.tick()
+      outcome = @trial.outcome else return
+      @outcomes.push(outcome)
+      (@stage, @stage_ticks) = (:verdict, 0)
+    }
+    :leaving => {
+      if @stage_ticks < belt_ticks { return }
+      if @position + 1 == @chairs.size {
+        @stage = :over
+      } else {
+        @position += 1
+        @trial = Trial(@chairs[@position])
+        (@stage, @stage_ticks) = (:arriving, 0)
+      }
+    }
+    :verdict | :over => {}
+  }
+}

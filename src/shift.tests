@@ -1,0 +1,55 @@
+fn Shift.wait(edit self, ticks: Int) {
+  for _ in 0..ticks { @tick() }
+}
+
+fn Shift.wait_for(edit self, stage: Stage) {
+  while @stage != stage { @tick() }
+}
+
+// Takes the ram to 32 kg, which any chair holds, and sells.
+fn Shift.sell_cheaply(edit self) {
+  @wait_for(:testing)
+  @obey(:drive(:press))
+  @wait(20)
+  @obey(:drive(:hold))
+  @wait(80)
+  @obey(:drive(:lift))
+  @wait_for(:verdict)
+}
+
+// Leaning back, the full ram is too much for any chair.
+fn Shift.wreck(edit self) {
+  for _ in 0..3 { @obey(:lean_back) }
+  @obey(:drive(:press))
+  @wait_for(:verdict)
+}
+
+test "a shift is eight chairs, and only those that are sold earn anything" (seed: u64) {
+  var shift = Shift(seed)
+  for at in 0..8 {
+    expect shift.stage is :arriving and shift.position == at
+    if at % 2 == 0 { shift.sell_cheaply() } else { shift.wreck() }
+    shift.wait(verdict_ticks)
+    shift.move_on()
+    shift.wait(belt_ticks)
+  }
+
+  expect shift.stage is :over and shift.takings() == 4 * 32
+  expect shift.outcomes.count(outcome => outcome is :wrecked(_)) == 4
+}
+
+test "a verdict can't be skipped in its first second, and then waits for the player" {
+  var shift = Shift(1)
+  shift.wreck()
+  shift.wait(19)
+  shift.move_on()
+  shift.wait(1000)
+  expect shift.stage is :verdict
+  shift.move_on()
+  expect shift.stage is :leaving
+}
+
+test "a seed always brings the same chairs, with every design among them" (seed: u64) {
+  expect Shift(seed).chairs == Shift(seed).chairs and Shift(seed).chairs != Shift(seed +% 1).chairs
+  expect Design.all.all(kind => Shift(seed).chairs.any(made => made.design == kind))
+}
