@@ -2,9 +2,11 @@
 import extra/term_ui as ui
 import extra/tui
 import ./app { App }
+import ./instruments
 import ./palette
 import ./ram { tick_length }
 import ./scene
+import ./shift { Shift }
 import ./trial { Command }
 
 fn command_for(key: tui.Key) -> Command? {
@@ -29,10 +31,16 @@ fn handle_keys(edit app: App) {
   })
 }
 
+fn show_machine(shift: Shift, columns: Size) {
+  instruments.show_header(shift)
+  ui.canvas((edit screen) => scene.draw(edit screen, shift))
+  instruments.show_gauges(shift.trial, columns)
+  ui.label(" ↑ press  Space hold  ↓ back off  ← → lean  Enter sell  Q quit", style: palette.faint)
+}
+
 // This runs again after every key or timer, so change the state only inside a handler.
 pub fn show(edit app: App) {
   handle_keys(edit app)
   if ui.every("tick", tick_length) { app.shift.tick() }
-  ui.canvas((edit screen) => scene.draw(edit screen, app.shift))
-  ui.label(" ↑ press  Space hold  ↓ back off  ← → lean  Enter sell  Q quit", style: palette.faint)
+  ui.with_size((columns, _) => show_machine(app.shift, columns))
 }

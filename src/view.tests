@@ -1,5 +1,4 @@
 // A Session runs the view with no terminal.
-import ./shift
 
 const up = "\x1b[A"
 const down = "\x1b[B"
@@ -14,6 +13,9 @@ fn Game.new(seed: u64, size: (Int, Int) = (80, 24)) -> Game {
   game.play("", shift.belt_ticks)
   game
 }
+
+// Returns the screen without the rows of text, which can have a ! of their own.
+fn Game.picture(edit self) -> Text { @screen().lines()[1..19].join("\n") }
 
 fn Game.screen(edit self) -> Text {
   @session.render((edit provider) => with ui.View = edit provider { show(edit @app) }).text()
@@ -41,12 +43,26 @@ test "the arrows and WASD drive the ram" {
 
 test "a joint is marked for over a second before the chair breaks" {
   var game = Game(u64(each(0..12))), marked_ticks = 0
-  expect not game.screen().contains("!")
+  expect not game.picture().contains("!")
   game.play("{left}{left}{left}{up}", 0)
   while game.app.shift.stage is :testing {
-    marked_ticks = if game.screen().contains("!") { marked_ticks + 1 } else { 0 }
+    marked_ticks = if game.picture().contains("!") { marked_ticks + 1 } else { 0 }
     game.play("", 1)
   }
 
   expect game.app.shift.outcomes[0] is :wrecked(_) and marked_ticks >= 24
+}
+
+test "the gauges follow the ram, the count and the rating" {
+  var game = Game(1)
+  game.play(up, 20)
+  expect game.screen().contains("16 kg █▒▒···")
+    and game.screen().contains("pressing, can stop at 32")
+  game.play(" ", 48)
+  expect game.screen().contains("███████········ counting for 32 kg")
+  game.play(right, 30)
+  expect game.screen().contains("Rating  32 kg") and game.screen().contains("sells it for $32")
+  expect game.screen().contains("26 s  · · · · ● · ·   lean: forward 1")
+  game.play("\r", 20)
+  expect game.screen().contains("$ h h h h h h h   Takings $32")
 }

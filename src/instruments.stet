@@ -1,0 +1,123 @@
+// The rows of text and gauges above and below the picture.
+import extra/term_ui as ui
+import extra/tui { Run }
+import ./palette
+import ./ram { Grams, Lean, Ram, grams_per_kg, max_kg, max_lean, ticks_per_second }
+import ./rating { count_ticks }
+import ./shift { Shift }
+import ./trial { Trial }
+
+const count_cells = 15
+const hurry_seconds = 6
+
+pub fn run(take text: Text, style: tui.Style = palette.plain) -> Run { Run { text, style } }
+
+pub fn line(take runs: List<Run>) { ui.styled_text(runs, wraps: false) }
+
+pub fn lean_name(lean: Lean) -> Text {
+  if lean > 0 { "forward {lean}" } else if lean < 0 { "back {-lean}" } else { "upright" }
+}
+
+fn whole_kg(load: Grams) -> Int { load / grams_per_kg }
+
+// Has a mark for each chair of the shift: sold, wrecked, at the machine or still to come.
+fn belt_marks(shift: Shift) -> List<Run> {
+  List.filled_by(shift.chairs.size, at => match shift.outcomes.get(at) {
+    some(:rated(_)) => run("$ ", palette.good)
+    some(:wrecked(_)) => run("x ", palette.danger)
+    none => run("h ", if at == shift.position { palette.strong } else { palette.faint })
+  })
+}
+
+pub fn show_header(shift: Shift) {
+  ui.row(() => {
+    line([
+      run(" Chair {shift.position + 1} of {shift.chairs.size}  "),
+      run(shift.trial.chair.design.title, palette.strong),
+    ])
+    ui.spacer()
+    line(belt_marks(shift) + [run("  Takings "), run("${shift.takings()} ", palette.good)])
+  })
+}
+
+fn motion(ram: Ram) -> Str {
+  match ram.drive {
+    :press => if ram.speed < 0 { "↓ braking" } else { "↑ pressing" }
+    _ if ram.speed > 0 => "↑ braking"
+    :hold => if ram.speed < 0 { "↓ braking" } else { "= holding" }
+    :back_off => "↓ easing"
+    :lift => "↓ lifting"
+  }
+}
+
+// The bar is solid up to the load, and shaded on to where the ram could stop.
+fn show_load(ram: Ram, columns: Size) {
+  cells = max(columns - 46, 0)
+  stop = ram.resting_load()
+  solid = whole_kg(ram.load) * cells / max_kg
+  shaded = max(whole_kg(stop) * cells / max_kg - solid, 0)
+  line([
+    run(" Load   "),
+    run("{whole_kg(ram.load)} kg ".pad_start(7), palette.strong),
+    run("█".repeat(solid) + "▒".repeat(shaded), palette.machine),
+    run("·".repeat(cells - solid - shaded), palette.faint),
+    run(" {motion(ram)}", palette.strong),
+    run(if ram.speed == 0 { "" } else { ", can stop at {whole_kg(stop)}" }),
+  ])
+}
+
+// The count is shown while the load is one that would raise the rating.
+fn show_rating(trial: Trial) {
+  kg = whole_kg(trial.ram.load)
+  is_counting = kg > trial.record.rating and trial.outcome is none
+  done = if is_counting { trial.record.ticks_counted(kg) * count_cells / count_ticks } else { 0 }
+  line([
+    run(" Rating "),
+    run("{trial.record.rating} kg ".pad_start(7), palette.good),
+    run("█".repeat(done), palette.good),
+    run("·".repeat(count_cells - done), palette.faint),
+    run(if is_counting { " counting for {kg} kg" } else { "" }),
+  ])
+}
+
+fn lean_marks(ram: Ram) -> List<Run> {
+  List.filled_by(2 * max_lean + 1, at => {
+    if at - max_lean == ram.lean { return run("● ", palette.machine) }
+    if at - max_lean == ram.aim { run("○ ", palette.machine) } else { run("· ", palette.faint) }
+  })
+}
+
+fn show_time_and_lean(trial: Trial) {
+  seconds = trial.ticks_left().ceil_div(ticks_per_second)
+  time = [
+    run(" Time   "),
+    run(
+      "{seconds} s  ".pad_start(7),
+      if seconds <= hurry_seconds { palette.danger } else { palette.strong },
+    ),
+  ]
+
+  line(copy time[..] + lean_marks(trial.ram) + [run("  lean: {lean_name(trial.ram.lean)}")])
+}
+
+fn show_advice(trial: Trial) {
+  soft = trial.joints.find_max_by(joint => joint.softness) else panic("a chair has joints")
+  if trial.is_soft() {
+    name = trial.chair.frame.junctions[soft].name
+    line([run(" "), run(" Creak! ", palette.alarm), run(" The joint at the {name} is softening.")])
+  } else if trial.ticks_left() == 0 {
+    ui.label(" Time's up, and the ram is lifting.")
+  } else if trial.record.rating > 0 {
+    ui.label(" Press on for more, or Enter sells it for ${trial.record.rating}.")
+  } else {
+    ui.label(" Raise the load, and hold it for {rating.count_seconds} seconds to earn a rating.")
+  }
+}
+
+// Takes four rows.
+pub fn show_gauges(trial: Trial, columns: Size) {
+  show_load(trial.ram, columns)
+  show_rating(trial)
+  show_time_and_lean(trial)
+  show_advice(trial)
+}
