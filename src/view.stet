@@ -2,6 +2,7 @@
 import extra/term_ui as ui
 import extra/tui
 import ./app { App }
+import ./graph
 import ./instruments
 import ./palette
 import ./ram { tick_length }
@@ -33,7 +34,11 @@ fn handle_keys(edit app: App) {
 
 fn show_machine(shift: Shift, columns: Size) {
   instruments.show_header(shift)
-  ui.canvas((edit screen) => scene.draw(edit screen, shift))
+  ui.row(height: :fill, gap: 1, padding: (1, 0), () => {
+    ui.canvas(width: :weighted(5), draw: (edit screen) => scene.draw(edit screen, shift))
+    ui.canvas(width: :weighted(4), draw: (edit screen) => graph.draw(edit screen, shift.trial))
+  })
+
   instruments.show_gauges(shift.trial, columns)
   ui.label(" ↑ press  Space hold  ↓ back off  ← → lean  Enter sell  Q quit", style: palette.faint)
 }
