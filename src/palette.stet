@@ -7,5 +7,6 @@ pub const faint = Style { dim: true }
 pub const wood = Style { color: :numbered(179) }
 pub const machine = Style { color: :cyan }
 pub const good = Style { color: :green, bold: true }
+pub const stamp = Style { color: :green, bold: true, reverse: true }
 pub const danger = Style { color: :red, bold: true }
 pub const alarm = Style { color: :red, bold: true, reverse: true }

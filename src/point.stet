@@ -16,6 +16,11 @@ pub fn Point.length(self) -> F64 { @dot(self).sqrt() }
 
 pub fn Point.quarter_turned(self) -> Point { Point(-@y, @x) }
 
+// Turns anticlockwise by this many radians.
+pub fn Point.turned(self, angle: F64) -> Point {
+  @times(angle.cos()).plus(@quarter_turned().times(angle.sin()))
+}
+
 // Returns the point that's this share of the way to `other`.
 pub fn Point.toward(self, other: Point, share: F64) -> Point {
   @plus(other.minus(self).times(share))

@@ -1,6 +1,8 @@
 // The side view of the machine: the belt, the chair and the sitter. Lengths are in centimeters,
 // from the middle of the belt.
+import math { pi }
 import extra/tui { Style }
+import ./chair { Chair }
 import ./design { hips, shoulders, thighs }
 import ./dots { Dots }
 import ./frame { Shape }
@@ -20,6 +22,8 @@ const belt_depth = 4.0
 // How far the sitter is hoisted to let a chair pass, and how long that takes.
 const hoist_height = 56.0
 const hoist_ticks = 6
+
+const collapse_ticks = 10
 
 // `scale` is in dots per centimeter.
 type Scene { dots: Dots, scale: F64 }
@@ -42,11 +46,6 @@ fn Scene.line(edit self, from: Point, to: Point, radius: F64, style: Style) {
 
 fn Scene.curve(edit self, points: [Point], radius: F64, style: Style) {
   for at in 1..points.size { @line(points[at - 1], points[at], radius, style) }
-}
-
-fn Scene.label(self, edit screen: tui.Frame, at: Point, text: Str, style: Style) {
-  (column, row) = @dots.cell_at(@project(at)) else return
-  screen.put(column - text.char_count() / 2, row, text, style)
 }
 
 // Goes from 0 to 1 as `ticks` goes from `start` to `end`.
@@ -110,11 +109,43 @@ fn Scene.draw_sitter(edit self, trial: Trial, shape: Shape, height: F64) {
   @line(head, head, 6.0, palette.machine)
 }
 
-fn Scene.draw_chair(edit self, trial: Trial, shape: Shape, offset: F64) {
+fn Scene.draw_chair(edit self, trial: Trial, shape: Shape, offset: F64, radius: F64, style: Style) {
   built = trial.chair.frame
   for bar in 0..built.bars.size {
     points = built.curve(shape, bar).map(at => at.plus(Point(offset, 0.0)))
-    @curve(points, bar_radius, palette.wood)
+    @curve(points, radius, style)
+  }
+}
+
+// Each bar is thrown clear of the broken joint, and topples onto the heap. `fallen` goes from 0
+// to 1.
+fn Scene.draw_wreck(edit self, trial: Trial, shape: Shape, broken: Size, fallen: F64, offset: F64) {
+  built = trial.chair.frame
+  origin = built.position(shape, built.junctions[broken].point)
+  for bar in 0..built.bars.size {
+    points = built.curve(shape, bar)
+    (first, last) = (points[0], points[points.size - 1])
+    middle = first.toward(last, 0.5)
+    slope = (last.y - first.y).atan2(last.x - first.x)
+    flat = if slope > pi / 2.0 { pi } else { 0.0 }
+    tilt = F64(bar) * if bar % 2 == 0 { 0.05 } else { -0.05 }
+    landing = Point(middle.x + 0.4 * (middle.x - origin.x), 1.0 + 1.6 * F64(bar))
+    center =
+      Point(middle.toward(landing, fallen).x + offset, middle.toward(landing, fallen * fallen).y)
+    turn = (flat + tilt - slope) * fallen
+    moved = points.map(at => center.plus(at.minus(middle).turned(turn)))
+    @curve(moved.map(at => Point(at.x, max(at.y, 0.0))), 0.7 * bar_radius, palette.wood)
+  }
+}
+
+fn Scene.mark_weak_joint(self, edit screen: tui.Frame, chair: Chair, offset: F64) {
+  at = chair.frame.points[chair.frame.junctions[chair.weak_joint].point].plus(Point(offset, 0.0))
+  (column, row) = @dots.cell_at(@project(at)) else return
+  screen.put(column, row, "X", palette.alarm)
+  if at.x < offset {
+    screen.put(column - 6, row, "weak →", palette.danger)
+  } else {
+    screen.put(column + 1, row, "← weak", palette.danger)
   }
 }
 
@@ -122,7 +153,9 @@ fn Scene.mark_soft_joints(self, edit screen: tui.Frame, trial: Trial, shape: Sha
   built = trial.chair.frame
   for at, joint in trial.joints {
     if not joint.is_soft() { continue }
-    @label(edit screen, built.position(shape, built.junctions[at].point), "!", palette.alarm)
+    place = @project(built.position(shape, built.junctions[at].point))
+    (column, row) = @dots.cell_at(place) else continue
+    screen.put(column, row, "!", palette.alarm)
   }
 }
 
@@ -134,7 +167,27 @@ pub fn draw(edit screen: tui.Frame, shift: Shift) {
   offset = scene.belt_offset(shift)
   scene.draw_belt(offset)
   scene.draw_sitter(trial, shape, hoist(shift))
-  scene.draw_chair(trial, shape, offset)
+  if trial.outcome is some(:wrecked(broken)) {
+    // An outline of the chair as it was shows where the weak joint belonged.
+    fallen = if shift.stage is :verdict {
+      progress(shift.stage_ticks, 0, collapse_ticks)
+    } else {
+      1.0
+    }
+
+    if fallen == 1.0 {
+      scene.draw_chair(trial, trial.chair.frame.unbent(), offset, 0.0, palette.faint)
+    }
+
+    scene.draw_wreck(trial, shape, broken, fallen, offset)
+  } else {
+    scene.draw_chair(trial, shape, offset, bar_radius, palette.wood)
+  }
+
   scene.dots.paint(edit screen)
-  if shift.stage is :testing { scene.mark_soft_joints(edit screen, trial, shape) }
+  if trial.outcome is none {
+    scene.mark_soft_joints(edit screen, trial, shape)
+  } else {
+    scene.mark_weak_joint(edit screen, trial.chair, offset)
+  }
 }

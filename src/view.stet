@@ -9,6 +9,7 @@ import ./ram { tick_length }
 import ./scene
 import ./shift { Shift }
 import ./trial { Command }
+import ./verdict
 
 fn command_for(key: tui.Key) -> Command? {
   match key {
@@ -39,8 +40,13 @@ fn show_machine(shift: Shift, columns: Size) {
     ui.canvas(width: :weighted(4), draw: (edit screen) => graph.draw(edit screen, shift.trial))
   })
 
-  instruments.show_gauges(shift.trial, columns)
-  ui.label(" ↑ press  Space hold  ↓ back off  ← → lean  Enter sell  Q quit", style: palette.faint)
+  if shift.trial.outcome is some(outcome) {
+    verdict.show(shift.trial, outcome)
+    ui.label(if shift.can_move_on() { " Enter move on  Q quit" } else { "" }, style: palette.faint)
+  } else {
+    instruments.show_gauges(shift.trial, columns)
+    ui.label(" ↑ press  Space hold  ↓ back off  ← → lean  Enter sell  Q quit", style: palette.faint)
+  }
 }
 
 // This runs again after every key or timer, so change the state only inside a handler.

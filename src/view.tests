@@ -66,3 +66,22 @@ test "the gauges follow the ram, the count and the rating" {
   game.play("\r", 20)
   expect game.screen().contains("$ h h h h h h h   Takings $32")
 }
+
+test "the weak joint is revealed when a chair is sold or wrecked, and not before" {
+  var game = Game(u64(each(0..6)))
+  weakness = verdict.weakness(game.app.shift.trial.chair)
+  game.play("{left}{left}{left}{up}", 15)
+  game.play(" ", 80)
+  expect not game.screen().contains("weak") and not game.screen().contains(weakness)
+
+  (key, headline) = each(("\r", "SOLD  Rated 18 kg, and sold for $18."), (up, "WRECKED"))
+  game.play(key, 0)
+  while game.app.shift.stage is :testing { game.play("", 1) }
+  game.play("\r", 20)
+  expect game.screen().contains(headline) and game.screen().contains(weakness)
+  expect game.picture().contains("X← weak") or game.picture().contains("weak →X")
+  expect game.screen().contains("back [{game.app.shift.trial.chair.limit_kg(-3)}]")
+
+  game.play("\r", shift.belt_ticks)
+  expect game.screen().contains("Chair 2 of 8") and not game.screen().contains("weak")
+}

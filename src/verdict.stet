@@ -1,0 +1,54 @@
+// What the player is told about a chair once its trial is over.
+import extra/term_ui as ui
+import extra/tui { Run }
+import ./chair { Chair }
+import ./instruments { lean_name, line, run }
+import ./palette
+import ./ram { grams_per_kg, max_kg, max_lean }
+import ./shift { price }
+import ./trial { Outcome, Trial }
+
+pub fn weakness(chair: Chair) -> Text {
+  "{chair.flaw.title} at the {chair.frame.junctions[chair.weak_joint].name}"
+}
+
+// A chair that's stronger than the ram has no known limit.
+pub fn limit_text(kg: Size) -> Text {
+  if kg == max_kg { "{kg}+" } else { "{kg}" }
+}
+
+fn headline(trial: Trial, outcome: Outcome) -> List<Run> {
+  match outcome {
+    :rated(0) => [run(" UNSOLD ", palette.alarm), run(" It held no load for the full count.")]
+    :rated(kg) => [
+      run(" SOLD ", palette.stamp),
+      run(" Rated {kg} kg, and sold for ${price(outcome)}."),
+    ]
+    :wrecked(at) => [
+      run(" WRECKED ", palette.alarm),
+      run(" The {trial.chair.frame.junctions[at].name} gave way"),
+      run(" at {trial.ram.load / grams_per_kg} kg (lean: {lean_name(trial.ram.lean)})."),
+    ]
+  }
+}
+
+// The lean that the ram ended at is in brackets.
+fn limits(trial: Trial) -> List<Run> {
+  best = trial.chair.best_lean()
+  var runs: List<Run> = [run(" Limit at each lean:  back ")]
+  for lean in -max_lean..=max_lean {
+    kg = limit_text(trial.chair.limit_kg(lean))
+    style = if lean == best { palette.good } else { palette.plain }
+    runs.push(run(if lean == trial.ram.lean { "[{kg}]" } else { " {kg} " }, style))
+  }
+
+  runs + [run(" forward")]
+}
+
+// Takes four rows.
+pub fn show(trial: Trial, outcome: Outcome) {
+  ui.label("")
+  line([run(" ")] + headline(trial, outcome))
+  line([run(" Its weakness was "), run(weakness(trial.chair), palette.strong), run(".")])
+  line(limits(trial))
+}
