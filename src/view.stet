@@ -4,6 +4,7 @@ import extra/tui
 import ./app { App }
 import ./graph
 import ./instruments
+import ./pages
 import ./palette
 import ./ram { tick_length }
 import ./scene
@@ -24,11 +25,12 @@ fn command_for(key: tui.Key) -> Command? {
 
 fn handle_keys(edit app: App) {
   if ui.is_pressed(:char('q')) or ui.is_pressed(:char('Q')) { ui.quit() }
+  if ui.is_pressed(:char('p')) or ui.is_pressed(:char('P')) { app.toggle_pause() }
   if ui.is_pressed(:enter) { app.confirm() }
   ui.on_event(event => {
     :key(key, :plain) = event else return false
     command = command_for(key) else return false
-    app.shift.obey(command)
+    app.obey(command)
     true
   })
 }
@@ -45,13 +47,23 @@ fn show_machine(shift: Shift, columns: Size) {
     ui.label(if shift.can_move_on() { " Enter move on  Q quit" } else { "" }, style: palette.faint)
   } else {
     instruments.show_gauges(shift.trial, columns)
-    ui.label(" ↑ press  Space hold  ↓ back off  ← → lean  Enter sell  Q quit", style: palette.faint)
+    ui.label(
+      " ↑ press  Space hold  ↓ back off  ← → lean  Enter sell  P pause  Q quit",
+      style: palette.faint,
+    )
   }
 }
 
 // This runs again after every key or timer, so change the state only inside a handler.
 pub fn show(edit app: App) {
   handle_keys(edit app)
-  if ui.every("tick", tick_length) { app.shift.tick() }
-  ui.with_size((columns, _) => show_machine(app.shift, columns))
+  if app.is_running() and ui.every("tick", tick_length) { app.tick() }
+
+  if app.is_paused {
+    pages.show_instructions()
+  } else if app.shift.stage is :over {
+    pages.show_report(app)
+  } else {
+    ui.with_size((columns, _) => show_machine(app.shift, columns))
+  }
 }

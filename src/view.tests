@@ -10,7 +10,7 @@ type Game { app: App, session: ui.Session }
 // Starts a game, and waits for the first chair to arrive.
 fn Game.new(seed: u64, size: (Int, Int) = (80, 24)) -> Game {
   var game = Game { app: App(seed), session: ui.Session.new(size) }
-  game.play("", shift.belt_ticks)
+  game.play("\r", shift.belt_ticks)
   game
 }
 
@@ -84,4 +84,56 @@ test "the weak joint is revealed when a chair is sold or wrecked, and not before
 
   game.play("\r", shift.belt_ticks)
   expect game.screen().contains("Chair 2 of 8") and not game.screen().contains("weak")
+}
+
+test "the game begins with its instructions, and nothing moves during a pause" {
+  var game = Game { app: App(1), session: ui.Session.new((80, 24)) }
+  expect game.screen().contains("hidden weak joint") and not game.screen().contains("…")
+  game.play("\r{up}", 30)
+  before = copy game.app.shift
+  game.play("p{down}{left}", 100)
+  expect game.app.shift == before and game.screen().contains("hidden weak joint")
+  game.play("p", 1)
+  expect game.app.shift.trial.ram.load > before.trial.ram.load
+}
+
+// Sells every chair that's left at 32 kg. Most of the ticks aren't drawn, to save time.
+fn Game.finish_shift(edit self) {
+  while @app.shift.stage is not :over {
+    for (keys, ticks) in [(up, 20), (" ", 80), ("\r", 40), ("\r", 2 * shift.belt_ticks)] {
+      @play(keys, 0)
+      for _ in 0..ticks { @app.tick() }
+    }
+  }
+}
+
+test "a shift ends with a report, and Enter starts the next" {
+  var game = Game(7)
+  game.finish_shift()
+  expect game.screen().contains("End of shift 7") and game.screen().contains("Takings $256")
+  expect game.screen().count("    $32") == 8 and not game.screen().contains("…")
+  report = game.screen()
+  expect game.app.shift.chairs.all(made => report.contains(verdict.weakness(made)))
+
+  game.play("\r", shift.belt_ticks)
+  expect game.screen().contains("Chair 1 of 8") and game.screen().contains("Takings $0")
+  game.finish_shift()
+  expect game.screen().contains("End of shift 8") and game.screen().contains("Your best is $256.")
+}
+
+test "any keys can be played on a screen of any size" (
+  seed: u64,
+  columns: u8,
+  rows: u8,
+  moves: List<(u8, u8)>,
+) {
+  keys = [up, up, " ", down, left, right, "\r", "p", "x"]
+  var game = Game { app: App(seed), session: ui.Session.new((Int(columns), Int(rows) % 64)) }
+  game.play("\r", 0)
+  for (key, ticks) in moves.first_items(24) {
+    for _ in 0..Int(ticks) % 100 { game.app.tick() }
+    game.play(keys[Int(key) % keys.size], 0)
+  }
+
+  expect not game.session.has_quit()
 }

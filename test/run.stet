@@ -28,9 +28,10 @@ fn main() {
   :started(child) = exec.start(program, options) else panic("it didn't start")
   terminal = Exec.stream(child, :input) else panic("it has no terminal")
   var screen = tui.Pane.new(80, 24, 0)
-  wait_for(terminal, edit screen, "back off")
-  terminal.add("aaaw".bytes)
-  wait_for(terminal, edit screen, "!")
+  wait_for(terminal, edit screen, "hidden weak joint")
+  terminal.add("\raaaw".bytes)
+  wait_for(terminal, edit screen, "Creak!")
+  wait_for(terminal, edit screen, "WRECKED")
   terminal.add("q".bytes)
 
   // Read to the end, since it can't end while the terminal's buffer is full.

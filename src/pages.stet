@@ -1,0 +1,86 @@
+// The screens of text: the instructions, and the report at the end of a shift.
+import extra/term_ui as ui
+import ./app { App }
+import ./chair { Chair }
+import ./instruments { line, run }
+import ./palette
+import ./rating { count_seconds }
+import ./shift { price }
+import ./trial { Outcome }
+import ./verdict
+
+fn page(title: Str, children: fn()) {
+  ui.overlay(:center, width: :fixed(78), children: () => {
+    ui.panel(title, padding: (1, 0), border_style: palette.wood, children: children)
+  })
+}
+
+fn show_key(keys: Str, meaning: Str) {
+  line([run("  {keys.pad_end(14)}", palette.machine), run(meaning)])
+}
+
+pub fn show_instructions() {
+  page("The Chair Testing Machine", () => {
+    ui.label("")
+    ui.label("Every chair on the belt has a hidden weak joint. It sells for the most")
+    ui.label("weight that it holds for {count_seconds} seconds, and wreckage sells for nothing.")
+    ui.label("")
+    show_key("↑ or W", "press: the load rises until you stop it")
+    show_key("Space", "hold the load")
+    show_key("↓ or S", "back off")
+    show_key("← → or A D", "lean back or forward, to move the strain to other joints")
+    show_key("Enter", "lift the ram and sell the chair")
+    ui.label("")
+    ui.label("A joint softens before it breaks, and the graph curls off its dotted line.")
+    ui.label("A brittle one goes at 45% over the line, and a loose one lasts until 90%.")
+    ui.label("The ram is heavy: at full speed, it adds 15 kg before it can stop.")
+    ui.label("")
+    ui.label("Enter play  P pause  Q quit", style: palette.strong, align: :center)
+  })
+}
+
+fn best_kg(chair: Chair) -> Size { chair.limit_kg(chair.best_lean()) }
+
+fn show_result(chair: Chair, outcome: Outcome) {
+  sale = match outcome {
+    :rated(_) => run("${price(outcome)}".pad_start(7), palette.good)
+    :wrecked(_) => run("wrecked", palette.danger)
+  }
+
+  line([
+    run(chair.design.title.pad_end(17)),
+    run(verdict.weakness(chair).pad_end(42)),
+    run(verdict.limit_text(best_kg(chair)).pad_start(5) + "  "),
+    sale,
+  ])
+}
+
+// `percent` is the takings as a share of the chairs' limits.
+table remark(percent: Int) -> Str {
+  ..25   => "The kindling trade thanks you."
+  25..50 => "Try leaning away from the joint that creaks."
+  50..70 => "A fair day's sitting."
+  70..85 => "The foreman nods."
+  else   => "You have the finest seat in the business."
+}
+
+pub fn show_report(app: App) {
+  takings = app.shift.takings()
+  percent = 100 * takings / app.shift.chairs.sum(chair => best_kg(chair))
+  page("End of shift {app.seed}", () => {
+    ui.label("")
+    ui.label("Chair".pad_end(17) + "Weakness".pad_end(42) + "Limit     Sold", style: palette.faint)
+    for at, outcome in app.shift.outcomes { show_result(app.shift.chairs[at], outcome) }
+    ui.label("")
+    line([run("Takings ${takings}", palette.good), run(", which is {percent}% of the limits.")])
+    ui.label(remark(percent))
+    if app.earlier_best is some(best) {
+      ui.label(
+        if takings > best { "That beats your best, ${best}." } else { "Your best is ${best}." }
+      )
+    }
+
+    ui.label("")
+    ui.label("Enter next shift  Q quit", style: palette.strong, align: :center)
+  })
+}
