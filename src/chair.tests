@@ -54,3 +54,22 @@ test "the give is how far the bent frame lets the sitter sink" (
   sunk = chair.shape(lean, 20_000, soft).work(sitter_forces(lean))
   expect (sunk / chair.give(lean, 20_000, soft) - 1.0).abs() < 1e-6
 }
+
+test "a chair's bending says nothing of its flaw while its joints are firm" (
+  kind: Design,
+  seed: u64,
+  lean: Lean,
+  load: Grams,
+) {
+  chair = chair_from(kind, seed)
+  other = Chair {
+    ..chair,
+    weak_joint: (chair.weak_joint + 1) % chair.joint_count(),
+    flaw: :sound,
+    strengths: chair.strengths.reversed(),
+  }
+
+  firm = softnesses(chair, 0, 0)
+  expect other.shape(lean, load, firm) == chair.shape(lean, load, firm)
+  expect other.give(lean, load, firm) == chair.give(lean, load, firm)
+}

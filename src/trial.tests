@@ -136,3 +136,48 @@ test "however it's played, a chair leaves in time, and warns before it breaks" (
     }
   }
 }
+
+// A player who reacts 0.3 s late. They press until a joint creaks, slowly if they're careful, back
+// off if the give is far over the line, and sell once the count is up.
+fn play_by_eye(edit trial: Trial, is_careful: Bool) {
+  var ticks_held = 0
+  while trial.outcome is none {
+    trial.tick()
+    seen = trial.readings.get(trial.readings.size - 7) else continue
+    over = if seen.is_soft {
+      seen.give / trial.chair.firm_give(seen.lean, max(seen.load, 1))
+    } else {
+      1.0
+    }
+
+    if seen.is_soft or ticks_held > 0 { ticks_held += 1 }
+    is_too_fast = is_careful and seen.load > 30_000 and trial.ram.speed >= 640
+    drive: Drive = if ticks_held > 100 {
+      :lift
+    } else if over > 1.3 {
+      :back_off
+    } else if ticks_held > 0 or is_too_fast {
+      :hold
+    } else {
+      :press
+    }
+
+    trial.obey(:drive(drive))
+  }
+}
+
+fn wrecks_in_120_chairs(is_careful: Bool) -> Int {
+  var wrecks = 0
+  for seed in 0..120 {
+    var trial = trial_from(Design.all[seed % Design.all.size], u64(seed))
+    play_by_eye(edit trial, is_careful)
+    if trial.outcome is some(:wrecked(_)) { wrecks += 1 }
+  }
+
+  wrecks
+}
+
+test "the warning comes in time for a careful player, but not always for a hasty one" {
+  expect wrecks_in_120_chairs(true) <= 6
+  expect 12 <= wrecks_in_120_chairs(false) <= 48
+}

@@ -41,16 +41,28 @@ test "the arrows and WASD drive the ram" {
   expect game.app.shift.trial.ram.load == 0 and game.app.shift.trial.ram.lean == -1
 }
 
-test "a joint is marked for over a second before the chair breaks" {
-  var game = Game(u64(each(0..12))), marked_ticks = 0
-  expect not game.picture().contains("!")
-  game.play("{left}{left}{left}{up}", 0)
-  while game.app.shift.stage is :testing {
-    marked_ticks = if game.picture().contains("!") { marked_ticks + 1 } else { 0 }
-    game.play("", 1)
+// Counts the marks on the picture, and lets a tick pass, until the trial ends.
+fn Game.marks_in_each_tick(edit self) -> List<Int> {
+  var marks = List<Int>()
+  while @app.shift.stage is :testing {
+    marks.push(@picture().count("!"))
+    @play("", 1)
   }
 
-  expect game.app.shift.outcomes[0] is :wrecked(_) and marked_ticks >= 24
+  marks
+}
+
+test "a joint is marked for over a second before the chair breaks" {
+  var game = Game(u64(each(0..12)))
+  lean = each(left.repeat(3), "", right.repeat(3))
+  game.play("{lean}{up}", 0)
+  marks = game.marks_in_each_tick()
+  expect marks[0] == 0
+  if game.app.shift.outcomes[0] is :wrecked(_) {
+    expect marks.last_items(24).count(marked => marked > 0) == 24
+  } else {
+    expect game.app.shift.trial.chair.limit_kg(game.app.shift.trial.ram.lean) == ram.max_kg
+  }
 }
 
 test "the gauges follow the ram, the count and the rating" {
