@@ -52,7 +52,9 @@ pub fn Ram.lean_back(edit self) { @aim = max(@aim - 1, -max_lean) }
 pub fn Ram.tick(edit self) {
   // Whatever the drive, a rising ram loses at most a twentieth of its top speed in a tick, unless
   // it has reached the end of its travel.
-  claim if old @speed > 0 and 0 < @load < max_grams { @speed >= old @speed - 80 }
+  claim if old @speed > 0 and @load < max_grams { @speed >= old @speed - 80 }
+  claim if old @speed > 0 { @load >= min(old @load + old @speed - 80, max_grams) }
+  claim @load <= old @load + 1600
   claim if 0 < @load < max_grams { @load == old @load + @speed }
 
   // The load never rises by itself.

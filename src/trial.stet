@@ -48,6 +48,7 @@ pub fn Trial.give(self) -> F64 { @chair.give(@ram.lean, @ram.load, @softnesses()
 pub fn Trial.obey(edit self, command: Command) {
   claim identical(@chair, old @chair) and @outcome == old @outcome
   claim @ram.load == old @ram.load and @ram.speed == old @ram.speed
+  claim @joints == old @joints and @record == old @record
 
   if @outcome is not none or @ram.drive is :lift { return }
   match command {
@@ -66,6 +67,13 @@ pub fn Trial.tick(edit self) {
   claim if old @outcome is none and @outcome is not some(:wrecked(_)) {
     @record.loads == old @record.loads + [@ram.load]
   }
+
+  // The ram keeps its momentum, even when the time runs out.
+  claim if old @ram.speed > 0 and @ram.load < 300_000 { @ram.speed >= old @ram.speed - 80 }
+
+  // A joint's warning is counted in these ticks, so it can't be hurried.
+  claim @joints.size == old @joints.size
+  claim every at, before in old @joints { @joints[at].soft_ticks <= before.soft_ticks + 1 }
 
   // A chair only breaks at a joint that's overloaded.
   claim if old @outcome is none and @outcome is some(:wrecked(at)) {
