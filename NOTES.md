@@ -5,9 +5,23 @@
 - The spec doesn't say whether a chair that breaks keeps the rating that it had earned. Here it doesn't: wreckage sells for nothing.
 
 ## Rules that must always hold
-1. No chair breaks without warning. The joint that breaks has been visibly soft for at least a second, on the frame and on the graph.
+1. No chair breaks without warning. The joint that breaks has been marked as soft for at least a second, and the graph has left its dotted line.
 2. My rating is the highest whole load that the chair held for the full count, no more and no less.
 3. A chair breaks only because I overloaded it. Its frame, its flaw and my lean decide that, and nothing changes after it arrives.
 4. The ram can't stop dead. It takes time to reverse, even when I sell the chair or run out of time.
 5. Every chair leaves exactly once, sold for its rating or wrecked for nothing.
 6. The weak joint is hidden until it softens, and I'm always shown it when the chair leaves.
+
+## Other rules
+- The ram's load goes up to 300 kg. A chair that could hold more has its limit shown as 300+.
+- A load that's rising still earns a rating, which is the lowest load of the last three seconds.
+- Selling can't be undone, and a chair can still break while the ram reverses. Before there's a rating, Enter only backs off.
+- When the time runs out, the ram lifts as it does for a sale. A chair with no rating leaves unsold, rated 0.
+- The ram leans one notch in a fifth of a second. Each new chair finds it upright and unloaded.
+- Sound joints soften and break too, under two or three times the load, so the joint that breaks isn't always the weak one.
+- A soft joint firms up again when it's relieved, half as fast as it can soften, and keeps its full strength.
+- A chair's limits are for a steady lean. Rocking between leans can earn a few percent more.
+- The graph shows only the readings that were taken at the present lean. Joints that soften together add up on it.
+- The picture shows a joint slipping by half a radian at most, though the graph counts all of its give.
+- Enter doesn't dismiss a verdict in its first second.
+- Every design comes up once in a shift before any comes up again. The next shift has the next number, and nothing is saved between runs.
