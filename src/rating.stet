@@ -23,11 +23,7 @@ pub fn Record.add(edit self, load: Grams) {
   claim @loads == old @loads + [load]
   claim @rating >= old @rating
 
-  spec before = @loads
   @loads.push(load)
-  prove every start in 0..before.size {
-    if was_held(before, start, @rating) { was_held(@loads, start, @rating) }
-  }
 
   if @loads.size < count_ticks { return }
   lowest = @loads[@loads.size - count_ticks..].min() else panic("a count isn't empty")
