@@ -1,7 +1,9 @@
 // These tests run the real main on a fake terminal. Time is simulated, so waiting takes no time.
 import sockets { FakeSignals }
 import system { FakeEnv, FakeLog, FakeStdin, FakeStdout }
+import tasks
 import unix { FakeTerminal }
+import extra/tui
 
 with Env = FakeEnv.new(),
   Log = FakeLog.new(),
@@ -35,4 +37,66 @@ test "the terminal is put back after SIGTERM" {
 test "it says so if there's no terminal" {
   Terminal.attached = false
   expect main() == 1 and Log.lines.any(line => line.contains("can't use the terminal"))
+}
+
+// Each screen that the terminal showed, and when it appeared by the clock.
+type Film { screens: List<(Duration, Text)> = [] }
+
+// Plays a shift with the keys that are scheduled, and quits after this long.
+fn Film.new(seed: Str, length: Duration) -> Film {
+  run_as_written()  // If a key were lost or late, the times would rightly differ.
+  Env.arguments = ["--seed", seed]
+  Stdin.after(length, "q")
+  (exit_code, film) = tasks.all(() => main(), () => watch_terminal(length))
+  expect exit_code == 0
+  film
+}
+
+fn watch_terminal(length: Duration) -> Film {
+  start = Clock.monotonic()
+  var film = Film {}, pane = tui.Pane.new(80, 24, 0), bytes_seen = 0
+  while Clock.monotonic() - start < length and tasks.sleep(10ms) is :woke {
+    output = Stdout.out
+    if output.size == bytes_seen { continue }
+    _ = pane.push(output[bytes_seen..])
+    bytes_seen = output.size
+    film.screens.push((Clock.monotonic() - start, pane.frame(0).text()))
+  }
+
+  film
+}
+
+fn Film.time_of(self, text: Str) -> Duration {
+  first = @screens.first_where(((_, screen)) => screen.contains(text))
+  (first else panic("the screen never showed {text}")).0
+}
+
+test "by the clock, even a sudden overload creaks for 1.2 seconds before the chair breaks" {
+  // This chair holds 300 kg leaning forward, but only 91 kg leaning back.
+  Stdin.after(1s, "\rdddw")
+  Stdin.after(9s, "aaaaaa")
+
+  // Keys mustn't hurry the ticks.
+  for at in 0..100 { Stdin.after(9s + 17ms * at, "w") }
+
+  film = Film("9", 12s)
+  expect film.time_of("Creak!") > 9s
+  expect film.time_of("WRECKED") - film.time_of("Creak!") == 1200ms
+}
+
+test "by the clock, the count is three seconds and the belt waits for thirty" {
+  Stdin.after(1s, "\rw")
+  Stdin.after(2825ms, " ")
+  film = Film("1", 33s)
+
+  // The rating appears as the last 50 ms of the count begin, since a load lasts for its whole tick.
+  expect film.time_of("Rating  32 kg") + 50ms - film.time_of("Load    32 kg") == 3s
+  expect film.time_of("Time's up") - film.time_of("Time    29 s") == 29s
+}
+
+test "--seed chooses the shift" {
+  Stdin.after(1s, "\r")
+  seed = each(0..6)
+  title = App(u64(seed)).shift.chairs[0].design.title
+  expect Film("{seed}", 2s).time_of("Chair 1 of 8  {title}") < 2s
 }

@@ -7,6 +7,9 @@ pub const grams_per_kg = 1000
 pub const max_kg = 300
 pub const max_lean = 3
 
+// The other claims count in ticks. This is what makes 24 of them 1.2 seconds, and 60 of them three.
+claim tick_length == 50ms and tick_length * ticks_per_second == 1s
+
 const max_grams = max_kg * grams_per_kg
 
 // Speeds are in grams per tick, and accelerations in grams per tick per tick.
