@@ -16,6 +16,7 @@ pub type Softness = Int where 0 <= it <= breaking_softness
 // `soft_ticks` is how long the joint has been soft without a pause.
 pub type Joint { pub readonly softness: Softness = 0, pub readonly soft_ticks: Size = 0 }
   claim @softness <= @soft_ticks * softening_per_tick
+  claim (@soft_ticks > 0) == (@softness > 0)
 
   // A broken joint was soft for the 24 ticks before the one in which it broke.
   claim if @softness == breaking_softness { @soft_ticks >= 25 }
@@ -41,6 +42,9 @@ pub fn Joint.bear(edit self, stress: Size, onset: Onset) {
   // Only an overload breaks a joint, and each tick of one takes it a 25th of the way there.
   claim if @is_broken() { stress > full_strength }
   claim if stress > full_strength { @is_broken() or @softness >= old @softness + 40 }
+
+  // There are no false alarms.
+  claim if stress <= onset { @softness == max(old @softness - 20, 0) }
 
   settled = settled_softness(stress, onset)
   @softness = settled.clamp(@softness - recovery_per_tick, @softness + softening_per_tick)

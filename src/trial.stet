@@ -15,6 +15,12 @@ pub type Command = drive(Drive) | lean_forward | lean_back
 // What the instruments read in one tick. `give` is in centimeters.
 pub data Reading { load: Grams, lean: Lean, give: F64, is_soft: Bool }
 
+// Whether there are at least this many readings, and that many of the latest are all soft.
+pub spec fn ends_soft(readings: [Reading], ticks: Int) -> Bool {
+  0 <= ticks <= readings.size
+    and every at in readings.size - ticks..readings.size { readings[at].is_soft }
+}
+
 pub type Trial {
   pub readonly chair: Chair,
   pub readonly ram: Ram,
@@ -23,14 +29,27 @@ pub type Trial {
   pub readonly readings: List<Reading> = [],
   pub readonly outcome: Outcome? = none,
 }
+  claim @joints.size == @chair.frame.junctions.size
+
   // A wreck's broken joint was soft for the 24 ticks before the one in which it broke.
   claim if @outcome is some(:wrecked(at)) { at < @joints.size and @joints[at].soft_ticks >= 25 }
+
+  // Those ticks really passed, and the instruments read soft in each of them.
+  claim every joint in @joints { ends_soft(@readings, joint.soft_ticks) }
+  claim if @outcome is some(:wrecked(_)) { ends_soft(@readings, 25) }
+
+  // The record has the loads that the instruments read, and no others.
+  claim @readings.size == @record.loads.size + if @outcome is some(:wrecked(_)) { 1 } else { 0 }
+  claim every at, load in @record.loads { @readings[at].load == load }
 
   // A chair is only rated once it's unloaded and whole, and then at the rating that it earned.
   claim if @outcome is some(:rated(kg)) { kg == @record.rating and @ram.load == 0 }
   claim @outcome is some(:wrecked(_)) or every joint in @joints { not joint.is_broken() }
 
 pub fn Trial.new(take chair: Chair) -> Trial {
+  claim identical(result.chair, chair) and result.outcome is none and result.readings.is_empty()
+  claim result.ram.load == 0 and result.ram.lean == 0
+
   joints = List.filled(chair.joint_count(), Joint.new())
   Trial { chair, ram: Ram.new(), joints, record: Record.new() }
 }
@@ -63,6 +82,16 @@ pub fn Trial.tick(edit self) {
   claim identical(@chair, old @chair)
   claim if old @outcome is not none { identical(self, old self) }
 
+  // Each tick adds one reading, which is true to the ram and the joints.
+  claim if old @outcome is none {
+    @readings.size == old @readings.size + 1
+      and identical(@readings[..@readings.size - 1], old @readings)
+      and @readings.last() is some(reading)
+      and reading.load == @ram.load
+      and reading.lean == @ram.lean
+      and reading.is_soft == any joint in @joints { joint.softness > 0 }
+  }
+
   // The record gets the ram's load in each tick that the chair survives.
   claim if old @outcome is none and @outcome is not some(:wrecked(_)) {
     @record.loads == old @record.loads + [@ram.load]
@@ -80,6 +109,15 @@ pub fn Trial.tick(edit self) {
     @chair.stress(at, @ram.lean, @ram.load) > joint.full_strength
   }
 
+  // And no overload goes unpunished, or the ratings would mean nothing.
+  claim if old @outcome is none and @outcome is not some(:wrecked(_)) {
+    every at, before in old @joints {
+      if @chair.stress(at, @ram.lean, @ram.load) > 1_000_000 {
+        @joints[at].softness >= before.softness + 40
+      }
+    }
+  }
+
   if @outcome is not none { return }
   if @ticks_left() == 0 { @ram.drive = :lift }
   @ram.tick()
@@ -91,7 +129,16 @@ pub fn Trial.tick(edit self) {
     if @ram.drive is :lift and @ram.load == 0 { @outcome = :rated(@record.rating) }
   }
 
-  @readings.push(Reading { load: @ram.load, lean: @ram.lean, give: @give(), is_soft: @is_soft() })
+  @readings.push(read_instruments(@chair, @ram, @joints))
+}
+
+fn read_instruments(chair: Chair, ram: Ram, joints: [Joint]) -> Reading {
+  Reading {
+    load: ram.load,
+    lean: ram.lean,
+    give: chair.give(ram.lean, ram.load, joints.map(joint => joint.softness)),
+    is_soft: joints.any(joint => joint.is_soft()),
+  }
 }
 
 // Puts the ram's load on every joint for a tick, and returns a joint that broke under it.
