@@ -37,6 +37,29 @@ pub type Shift {
   }
   claim if @stage is :over { @outcomes.size == @chairs.size }
 
+  // Nothing happens to a chair before it's under the ram.
+  claim if @stage is :arriving { @trial.readings.is_empty() and @trial.ram.load == 0 }
+
+// Whether no time has passed since `before`, and no chair or outcome has changed.
+pub spec fn Shift.is_same_tick(self, before: Shift) -> Bool {
+  identical(@chairs, before.chairs)
+    and @outcomes == before.outcomes
+    and @position == before.position
+    and @trial.is_same_tick(before.trial)
+}
+
+// Whether just one tick has passed since `before`. A chair stays until its verdict is dismissed.
+pub spec fn Shift.is_next_tick(self, before: Shift) -> Bool {
+  identical(@chairs, before.chairs) and match before.stage {
+    :testing => @position == before.position
+      and @trial.is_next_tick(before.trial)
+      and @stage is :testing | :verdict
+    :leaving => @is_same_tick(before) or (@outcomes == before.outcomes and @stage is :arriving)
+    :arriving => @is_same_tick(before) and @stage is :arriving | :testing
+    :verdict | :over => @is_same_tick(before) and @stage == before.stage
+  }
+}
+
 // Every design comes up once before any comes up again.
 pub fn Shift.new(seed: u64) -> Shift {
   var rng = random.new(seed), chairs = List<Chair>(), designs = List<Design>()
@@ -63,7 +86,7 @@ pub fn Shift.takings(self) -> Int {
 }
 
 pub fn Shift.obey(edit self, command: Command) {
-  claim identical(@chairs, old @chairs) and @outcomes == old @outcomes
+  claim @is_same_tick(old self) and @stage == old @stage
 
   if @stage is :arriving | :testing { @trial.obey(command) }
 }
@@ -71,14 +94,24 @@ pub fn Shift.obey(edit self, command: Command) {
 pub fn Shift.can_move_on(self) -> Bool { @stage is :verdict and @stage_ticks >= verdict_ticks }
 
 pub fn Shift.move_on(edit self) {
-  claim identical(@chairs, old @chairs) and @outcomes == old @outcomes
+  claim @is_same_tick(old self)
+
+  // A verdict can be dismissed once it has been up for a second, and not before.
+  claim if old @stage is :verdict and old @stage_ticks >= 20 {
+    @stage is :leaving
+  } else {
+    identical(self, old self)
+  }
 
   if @can_move_on() { (@stage, @stage_ticks) = (:leaving, 0) }
 }
 
 pub fn Shift.tick(edit self) {
-  claim identical(@chairs, old @chairs)
+  claim @is_next_tick(old self)
   claim every at, outcome in old @outcomes { at < @outcomes.size and @outcomes[at] == outcome }
+  claim if @stage is :verdict {
+    @stage_ticks == if old @stage is :verdict { old @stage_ticks + 1 } else { 0 }
+  }
 
   @stage_ticks += 1
   match @stage {

@@ -54,6 +54,29 @@ pub fn Trial.new(take chair: Chair) -> Trial {
   Trial { chair, ram: Ram.new(), joints, record: Record.new() }
 }
 
+// Whether no time has passed since `before`, so that only the ram's orders can differ.
+pub spec fn Trial.is_same_tick(self, before: Trial) -> Bool {
+  identical(@chair, before.chair)
+    and @outcome == before.outcome
+    and identical(@readings, before.readings)
+    and @joints == before.joints
+    and @record == before.record
+    and @ram.load == before.ram.load
+    and @ram.speed == before.ram.speed
+    and @ram.lean == before.ram.lean
+}
+
+// Whether just one tick has passed since `before`, in which the ram kept its momentum.
+pub spec fn Trial.is_next_tick(self, before: Trial) -> Bool {
+  identical(@chair, before.chair)
+    and @readings.size == before.readings.size + 1
+    and identical(@readings[..before.readings.size], before.readings)
+    and if before.ram.speed > 0 {
+      @ram.load >= min(before.ram.load + before.ram.speed - 80, 300_000)
+        and (@ram.load == 300_000 or @ram.speed >= before.ram.speed - 80)
+    }
+}
+
 pub fn Trial.ticks_left(self) -> Size { max(ticks_allowed - @readings.size, 0) }
 
 pub fn Trial.softnesses(self) -> List<Softness> { @joints.map(joint => joint.softness) }
@@ -65,9 +88,10 @@ pub fn Trial.give(self) -> F64 { @chair.give(@ram.lean, @ram.load, @softnesses()
 // Lifting the ram is final. Until there's a rating it only backs off, so that a stray key can't
 // give a chair away.
 pub fn Trial.obey(edit self, command: Command) {
-  claim identical(@chair, old @chair) and @outcome == old @outcome
-  claim @ram.load == old @ram.load and @ram.speed == old @ram.speed
-  claim @joints == old @joints and @record == old @record
+  claim @is_same_tick(old self)
+
+  // A sale can't be undone.
+  claim if old @ram.drive is :lift { identical(self, old self) }
 
   if @outcome is not none or @ram.drive is :lift { return }
   match command {
@@ -80,13 +104,11 @@ pub fn Trial.obey(edit self, command: Command) {
 
 pub fn Trial.tick(edit self) {
   claim identical(@chair, old @chair)
-  claim if old @outcome is not none { identical(self, old self) }
+  claim if old @outcome is none { @is_next_tick(old self) } else { identical(self, old self) }
 
-  // Each tick adds one reading, which is true to the ram and the joints.
+  // The new reading is true to the ram and the joints.
   claim if old @outcome is none {
-    @readings.size == old @readings.size + 1
-      and identical(@readings[..@readings.size - 1], old @readings)
-      and @readings.last() is some(reading)
+    @readings.last() is some(reading)
       and reading.load == @ram.load
       and reading.lean == @ram.lean
       and reading.is_soft == any joint in @joints { joint.softness > 0 }

@@ -56,6 +56,10 @@ fn show_machine(shift: Shift, columns: Size) {
 
 // This runs again after every key or timer, so change the state only inside a handler.
 pub fn show(edit app: App) {
+  // The game moves on by one tick at most, and only when a timer of 50 ms has gone off.
+  claim before App.tick(_) { ui.every(_, 50ms) returned true }
+  claim App.tick.calls.size <= 1
+
   handle_keys(edit app)
   if app.is_running() and ui.every("tick", tick_length) { app.tick() }
 
