@@ -109,9 +109,11 @@ pub fn Shift.move_on(edit self) {
 pub fn Shift.tick(edit self) {
   claim @is_next_tick(old self)
   claim every at, outcome in old @outcomes { at < @outcomes.size and @outcomes[at] == outcome }
-  claim if @stage is :verdict {
-    @stage_ticks == if old @stage is :verdict { old @stage_ticks + 1 } else { 0 }
-  }
+
+  // Each stage keeps its own time, and the belt never sticks.
+  claim @stage_ticks
+    == if @stage == old @stage or @stage is :over { old @stage_ticks + 1 } else { 0 }
+  claim if old @stage is :arriving | :leaving { (@stage != old @stage) == (old @stage_ticks >= 15) }
 
   @stage_ticks += 1
   match @stage {

@@ -21,6 +21,15 @@ pub spec fn ends_soft(readings: [Reading], ticks: Int) -> Bool {
     and every at in readings.size - ticks..readings.size { readings[at].is_soft }
 }
 
+// How far along a ram is after lifting for this many ticks. It takes up to 20 to stop rising, 20
+// more to reach its full speed, and then 25 to cover its whole travel.
+pub spec fn is_lifting(ram: Ram, ticks: Int) -> Bool {
+  ram.drive is :lift
+    and ram.load > 0
+    and ram.speed <= if ticks <= 20 { 1600 - 80 * ticks } else { -600 * min(ticks - 20, 20) }
+    and ram.load <= 300_000 - 12_000 * max(ticks - 40, 0)
+}
+
 pub type Trial {
   pub readonly chair: Chair,
   pub readonly ram: Ram,
@@ -41,6 +50,10 @@ pub type Trial {
   // The record has the loads that the instruments read, and no others.
   claim @readings.size == @record.loads.size + if @outcome is some(:wrecked(_)) { 1 } else { 0 }
   claim every at, load in @record.loads { @readings[at].load == load }
+
+  // However it's played, a trial is over 3.25 seconds after its 30 are up.
+  claim @readings.size < 665 or (@readings.size == 665 and @outcome is not none)
+  claim if @outcome is none and @readings.size > 600 { is_lifting(@ram, @readings.size - 600) }
 
   // A chair is only rated once it's unloaded and whole, and then at the rating that it earned.
   claim if @outcome is some(:rated(kg)) { kg == @record.rating and @ram.load == 0 }
@@ -121,6 +134,10 @@ pub fn Trial.tick(edit self) {
 
   // The ram keeps its momentum, even when the time runs out.
   claim if old @ram.speed > 0 and @ram.load < 300_000 { @ram.speed >= old @ram.speed - 80 }
+
+  // Only the player can lift the ram in the first 30 seconds.
+  claim if old @readings.size < 600 { @ram.drive == old @ram.drive }
+  claim if old @outcome is none and @outcome is some(:rated(_)) { @ram.drive is :lift }
 
   // A joint's warning is counted in these ticks, so it can't be hurried.
   claim @joints.size == old @joints.size
