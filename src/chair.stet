@@ -95,6 +95,14 @@ pub fn Chair.stress(self, at: Size, lean: Lean, load: Grams) -> Size {
 
 // Returns the highest whole load that the ram could keep on the chair at this lean.
 pub fn Chair.limit_kg(self, lean: Lean) -> Size {
+  claim result <= 300
+  claim every kg in 1..=result {
+    every at in 0..@joint_count() { @stress(at, lean, kg * 1000) <= 1_000_000 }
+  }
+
+  claim result == 300
+    or any at in 0..@joint_count() { @stress(at, lean, (result + 1) * 1000) > 1_000_000 }
+
   for kg in 1..=max_kg {
     for at in 0..@joint_count() {
       if @stress(at, lean, kg * grams_per_kg) > full_strength { return kg - 1 }
@@ -106,6 +114,11 @@ pub fn Chair.limit_kg(self, lean: Lean) -> Size {
 
 // Returns the lean at which the chair holds most. Of several, it's the most upright.
 pub fn Chair.best_lean(self) -> Lean {
+  claim every lean in -3..=3 { @limit_kg(lean) <= @limit_kg(result) }
+  claim every lean in -3..=3 {
+    if lean.abs() < result.abs() { @limit_kg(lean) < @limit_kg(result) }
+  }
+
   var best: Lean = 0
   for notches in 1..=max_lean {
     for lean in [-notches, notches] {

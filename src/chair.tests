@@ -73,3 +73,48 @@ test "a chair's bending says nothing of its flaw while its joints are firm" (
   expect other.shape(lean, load, firm) == chair.shape(lean, load, firm)
   expect other.give(lean, load, firm) == chair.give(lean, load, firm)
 }
+
+test "a joint's stress is the torque that the whole load puts on it, over its strength" (
+  kind: Design,
+  seed: u64,
+  lean: Lean,
+  load: Grams,
+) {
+  chair = chair_from(kind, seed)
+  forces = sitter_forces(lean).map(force => {
+    frame.Force { ..force, push: force.push.times(F64(load) / 1000.0) }
+  })
+
+  bent = chair.frame.bent_by(forces)
+  for at, strength in chair.strengths {
+    expected = 1e6 * chair.frame.torque(bent, at).abs() / strength
+    expect (F64(chair.stress(at, lean, load)) - expected).abs() < 2.0
+  }
+}
+
+test "every joint but the weak one bears 100 kg at every lean" (kind: Design, seed: u64) {
+  chair = chair_from(kind, seed)
+  leans = List.filled_by(7, at => Lean(at - 3))
+  for at in 0..chair.joint_count() {
+    worst = leans.map(lean => chair.stress(at, lean, 100_000)).max() else panic("there are leans")
+    if at == chair.weak_joint {
+      expect worst > 980_000 and chair.condition(at) == chair.flaw and chair.flaw is not :sound
+    } else {
+      expect worst <= 1_000_000 and chair.condition(at) is :sound
+    }
+  }
+}
+
+test "each flaw breaks as far over the line as the instructions say" {
+  (flaw, factor) = each((Condition.dry_glue, 1.45), (Condition.loose_tenon, 1.9))
+  chair = Chair { ..chair_from(:kitchen, 1), flaw }
+  give = chair.give(0, 50_000, softnesses(chair, chair.weak_joint, breaking_softness))
+  expect (give / chair.firm_give(0, 50_000) - factor).abs() < 1e-9
+}
+
+test "the flaw can be of any kind, and at any joint" {
+  kind = each(Design.all)
+  chairs = List.filled_by(60, seed => chair_from(kind, u64(seed)))
+  expect Set.of(chairs.map(chair => chair.weak_joint)).size == chairs[0].joint_count()
+  expect Set.of(chairs.map(chair => chair.flaw)).size == 4
+}

@@ -22,3 +22,26 @@ test "leaning back loads the backrest" {
   torques = [-3, 3].map(lean => built.torque(built.bent_by(sitter_forces(lean)), 0).abs())
   expect built.junctions[0].name == "backrest" and torques[0] > torques[1]
 }
+
+test "each joint has a name of its own, which says where it is" (seed: u64) {
+  var rng = random.new(seed)
+  for design in Design.all {
+    built = design.build(edit rng)
+    expect Set.of(built.junctions.map(junction => junction.name)).size == built.junctions.size
+    seat = built.points[hips].y
+    for junction in built.junctions {
+      Point { x, y } = built.points[junction.point]
+      expect match junction.name {
+        "backrest" | "rear leg" => x < 0.0 and y == seat
+        "front leg" | "arm post" => x > 0.0 and y == seat
+        "rear of the rung" => x < 0.0 and 0.0 < y < seat
+        "front of the rung" => x > 0.0 and 0.0 < y < seat
+        "rear of the arm" => x < 0.0 and y > seat
+        "front of the arm" => x > 0.0 and y > seat
+        "foot of the post" => y == 0.0
+        "top of the post" => y == seat
+        else => false
+      }
+    }
+  }
+}

@@ -39,7 +39,12 @@ pub fn show_instructions() {
   })
 }
 
-fn best_kg(chair: Chair) -> Size { chair.limit_kg(chair.best_lean()) }
+fn best_kg(chair: Chair) -> Size {
+  claim every lean in -3..=3 { chair.limit_kg(lean) <= result }
+  claim any lean in -3..=3 { chair.limit_kg(lean) == result }
+
+  chair.limit_kg(chair.best_lean())
+}
 
 fn show_result(chair: Chair, outcome: Outcome) {
   sale = match outcome {
