@@ -33,6 +33,16 @@ pub fn Dots.cell_at(self, at: Point) -> (Size, Size)? {
   (x / 2, y / 4)
 }
 
+// Returns the column and row of the cell that's nearest to a position, which may be outside.
+pub fn Dots.nearest_cell(self, at: Point) -> (Size, Size) {
+  require @columns > 0 and @rows > 0
+  claim result.0 < @columns and result.1 < @rows
+
+  x = at.x.floor().to_int_clamped(0, 2 * @columns - 1)
+  y = at.y.floor().to_int_clamped(0, 4 * @rows - 1)
+  (x / 2, @rows - 1 - y / 4)
+}
+
 pub fn Dots.dot(edit self, at: Point, style: Style) {
   (x, y) = @dot_at(at) else return
   edit cell = @cells[y / 4 * @columns + x / 2]

@@ -23,3 +23,11 @@ test "a position outside the picture has no cell" {
   expect dots.cell_at(Point(5.0, 1.0)) == (2, 1)
   expect dots.cell_at(each(Point(-0.1, 0.0), Point(6.0, 0.0), Point(0.0, 8.0))) is none
 }
+
+test "the nearest cell to a position outside the picture is at its edge" {
+  dots = Dots(3, 2)
+  expect dots.nearest_cell(Point(3.0, 5.0)) == (1, 0)
+  expect dots.nearest_cell(Point(-9.0, 5.0)) == (0, 0)
+  expect dots.nearest_cell(Point(6.0, -0.1)) == (2, 1)
+  expect dots.nearest_cell(Point(2.0, 8.0)) == (1, 0)
+}

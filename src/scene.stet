@@ -154,7 +154,9 @@ fn Scene.mark_soft_joints(self, edit screen: tui.Frame, trial: Trial, shape: Sha
   for at, joint in trial.joints {
     if not joint.is_soft() { continue }
     place = @project(built.position(shape, built.junctions[at].point))
-    (column, row) = @dots.cell_at(place) else continue
+
+    // An overloaded chair can bend out of the picture, and the warning mustn't go with it.
+    (column, row) = @dots.nearest_cell(place)
     screen.put(column, row, "!", palette.alarm)
   }
 }
