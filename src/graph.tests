@@ -1,7 +1,9 @@
 import random
 import ./chair { Chair }
 import ./design { Design }
+import ./picture { Picture, is_near }
 import ./ram { Lean }
+import ./trial { Reading }
 
 // Leans, and then presses until the chair breaks or the ram lifts.
 fn pressed_to_the_end(kind: Design, seed: u64, lean: Lean) -> Trial {
@@ -35,4 +37,109 @@ test "the graph has its axes, and says how far the give is over the line" {
   var screen = tui.Frame.new((34, 18))
   draw(edit screen, pressed_to_the_end(:kitchen, 1, 0))
   expect screen.text().contains("% over") and screen.text().contains(" kg")
+}
+
+// Presses for up to this many ticks, and leans a notch after `turn` of them. Returns the trial, and
+// the test's own note of each tick.
+fn pressed_for(kind: Design, seed: u64, ticks: Int, turn: Int) -> (Trial, List<Reading>) {
+  var rng = random.new(seed), notes = List<Reading>()
+  var trial = Trial(Chair(kind, edit rng))
+  trial.obey(:drive(:press))
+  while trial.outcome is none and notes.size < ticks {
+    if notes.size == turn {
+      trial.obey(if seed % 2 == 0 { :lean_forward } else { :lean_back })
+    }
+
+    trial.tick()
+    (load, lean) = (trial.ram.load, trial.ram.lean)
+    softnesses = trial.joints.map(joint => joint.softness)
+    give = trial.chair.give(lean, load, softnesses)
+    notes.push(Reading { load, lean, give, is_soft: softnesses.sum() > 0 })
+  }
+
+  (trial, notes)
+}
+
+// The graph as it is on a terminal of 80 by 24, where its plot is 60 dots square.
+type Chart { lines: List<Text>, picture: Picture, top_kg: Int, top_give: F64 }
+
+fn Chart.new(trial: Trial) -> Chart {
+  var screen = tui.Frame.new((34, 18))
+  draw(edit screen, trial)
+  lines = screen.text().lines().map(line => "{line}")
+  top_kg = lines[17].words().get(2)?.to_int() else panic("the load axis has no end")
+  top_give = 1.8 * trial.chair.firm_give(trial.ram.lean, top_kg * 1000)
+  Chart { lines, picture: Picture(screen), top_kg, top_give }
+}
+
+fn Chart.place(self, load: Int, give: F64) -> Point {
+  Point(8.5 + 59.0 * F64(load) / F64(1000 * @top_kg), 8.5 + 59.0 * min(give / @top_give, 1.0))
+}
+
+// Returns points all along the strokes between these readings.
+fn Chart.path(self, notes: [Reading]) -> List<Point> {
+  var path = List<Point>()
+  for at in 1..notes.size {
+    from = @place(notes[at - 1].load, notes[at - 1].give)
+    to = @place(notes[at].load, notes[at].give)
+    for step in 0..=4 { path.push(from.toward(to, F64(step) / 4.0)) }
+  }
+
+  path
+}
+
+test "the trace passes through each reading at the present lean, and nowhere else" (
+  kind: Design,
+  seed: u64,
+  turn: u8,
+  ticks: u8,
+) {
+  (trial, notes) = pressed_for(kind, seed, each(Int(ticks) + 1, 700), turn)
+  expect trial.readings == notes
+  chart = Chart(trial)
+  path = chart.path(notes.filter(note => note.lean == trial.ram.lean))
+  now = chart.place(trial.ram.load, notes[notes.size - 1].give)
+  drawn = [palette.machine, palette.danger, palette.strong].flat_map(style => {
+    chart.picture.dots_in(style)
+  })
+
+  expect path.all(at => is_near(at, drawn, 1.5)) and chart.picture.style_at(now) is not none
+
+  // A cell has one style, so a dot of the firm line can take the trace's.
+  expect drawn.all(dot => is_near(dot, path, 4.6) or is_near(dot, [now], 5.0))
+}
+
+test "the trace is red from where a joint softened, and not before" (kind: Design, seed: u64) {
+  (trial, notes) = pressed_for(kind, seed, 700, -1)
+  firm_ticks = notes.count(note => not note.is_soft)
+  expect Chart(pressed_for(kind, seed, firm_ticks, -1).0).picture.dots_in(palette.danger).is_empty()
+
+  chart = Chart(trial)
+  soft = chart.path(notes[firm_ticks - 1..])
+  red = chart.picture.dots_in(palette.danger)
+  expect soft.all(at => is_near(at, red, 1.5))
+}
+
+test "the dotted line is the firm chair's, and the labels are true to the plot" (
+  kind: Design,
+  seed: u64,
+  turn: u8,
+  ticks: u8,
+) {
+  (trial, notes) = pressed_for(kind, seed, Int(ticks) + 1, turn)
+  (chart, now) = (Chart(trial), notes[notes.size - 1])
+  expect now.load <= 1000 * chart.top_kg <= now.load + 60_000
+  expect chart.lines[17].words().list() == ["0", "{chart.top_kg / 2}", "{chart.top_kg}", "kg"]
+  expect chart.lines[1].trim_start().starts_with("{(10.0 * chart.top_give).round()}│")
+
+  for sixtieths in 0..60 by 3 {
+    load = 1000 * chart.top_kg * sixtieths / 60
+    at = chart.place(load, trial.chair.firm_give(now.lean, load))
+    expect is_near(at, chart.picture.all_dots(), 1.0)
+  }
+
+  over = 100.0 * (now.give / trial.chair.firm_give(now.lean, now.load) - 1.0)
+  expect chart.lines[0].trim()
+    == "Give {(10.0 * now.give).round()} mm"
+      + if now.is_soft { ", {over.round()}% over" } else { "" }
 }

@@ -70,14 +70,13 @@ pub fn Picture.cells_with(self, letter: Char) -> Set<(Int, Int)> {
 // Returns the style of the dot at this position, or none if it's dark.
 pub fn Picture.style_at(self, at: Point) -> Style? { @dots.get(dot_of(at)) }
 
-// Returns the centers of the dots that have this style.
-pub fn Picture.dots_in(self, style: Style) -> List<Point> {
-  var centers = List<Point>()
-  for (x, y), drawn in @dots {
-    if drawn == style { centers.push(Point(F64(x) + 0.5, F64(y) + 0.5)) }
-  }
+// Returns the center of each dot.
+pub fn Picture.all_dots(self) -> List<Point> {
+  @dots.keys().map(((x, y)) => Point(F64(x) + 0.5, F64(y) + 0.5))
+}
 
-  centers
+pub fn Picture.dots_in(self, style: Style) -> List<Point> {
+  @all_dots().filter(dot => @style_at(dot) == style)
 }
 
 pub fn is_near(at: Point, others: [Point], reach: F64) -> Bool {
