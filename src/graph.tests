@@ -60,11 +60,11 @@ fn pressed_for(kind: Design, seed: u64, ticks: Int, turn: Int) -> (Trial, List<R
   (trial, notes)
 }
 
-// The graph as it is on a terminal of 80 by 24, where its plot is 60 dots square.
+// The graph as it is on a terminal of 80 by 24, where its plot is 62 dots wide and 60 high.
 type Chart { lines: List<Text>, picture: Picture, top_kg: Int, top_give: F64 }
 
 fn Chart.new(trial: Trial) -> Chart {
-  var screen = tui.Frame.new((34, 18))
+  var screen = tui.Frame.new((35, 18))
   draw(edit screen, trial)
   lines = screen.text().lines().map(line => "{line}")
   top_kg = lines[17].words().get(2)?.to_int() else panic("the load axis has no end")
@@ -73,7 +73,7 @@ fn Chart.new(trial: Trial) -> Chart {
 }
 
 fn Chart.place(self, load: Int, give: F64) -> Point {
-  Point(8.5 + 59.0 * F64(load) / F64(1000 * @top_kg), 8.5 + 59.0 * min(give / @top_give, 1.0))
+  Point(8.5 + 61.0 * F64(load) / F64(1000 * @top_kg), 8.5 + 59.0 * min(give / @top_give, 1.0))
 }
 
 // Returns points all along the strokes between these readings.
@@ -132,8 +132,8 @@ test "the dotted line is the firm chair's, and the labels are true to the plot" 
   expect chart.lines[17].words().list() == ["0", "{chart.top_kg / 2}", "{chart.top_kg}", "kg"]
   expect chart.lines[1].trim_start().starts_with("{(10.0 * chart.top_give).round()}│")
 
-  for sixtieths in 0..60 by 3 {
-    load = 1000 * chart.top_kg * sixtieths / 60
+  for column in 0..62 by 3 {
+    load = 1000 * chart.top_kg * column / 62
     at = chart.place(load, trial.chair.firm_give(now.lean, load))
     expect is_near(at, chart.picture.all_dots(), 1.0)
   }

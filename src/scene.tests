@@ -4,7 +4,7 @@ import ./ram { Lean }
 // Where the middle of the belt is in dots, and how many dots a centimeter takes. `small` is the
 // scene's share of a terminal of 80 by 24.
 table Camera | columns: Size | rows: Size | x: F64 | y: F64 | scale: F64 {
-  small      | 43            | 18         | 43.0   | 5.0    | 72.0 / 122.0
+  small      | 42            | 18         | 42.0   | 5.0    | 72.0 / 122.0
   large      | 55            | 31         | 55.0   | 6.0    | 1.0
 }
 

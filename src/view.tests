@@ -1,4 +1,6 @@
 // A Session runs the view with no terminal.
+import ./chair { Chair }
+import ./ram { Lean }
 
 const up = "\x1b[A"
 const down = "\x1b[B"
@@ -81,7 +83,7 @@ test "the gauges follow the ram, the count and the rating" {
 
 test "the weak joint is revealed when a chair is sold or wrecked, and not before" {
   var game = Game(u64(each(0..6)))
-  weakness = verdict.weakness(game.app.shift.trial.chair)
+  weakness = true_weakness(game.app.shift.trial.chair)
   game.play("{left}{left}{left}{up}", 15)
   game.play(" ", 80)
   expect not game.screen().contains("weak") and not game.screen().contains(weakness)
@@ -98,6 +100,99 @@ test "the weak joint is revealed when a chair is sold or wrecked, and not before
   expect game.screen().contains("Chair 2 of 8") and not game.screen().contains("weak")
 }
 
+fn keys_to_lean(notches: Int) -> Text {
+  right.repeat(max(notches, 0)) + left.repeat(max(-notches, 0))
+}
+
+// Lets ticks pass without drawing them, to save time.
+fn Game.skip(edit self, keys: Str, ticks: Int) {
+  @play(keys, 0)
+  for _ in 0..ticks { @app.tick() }
+}
+
+// These two say what the screen should, without the help of the code that draws it.
+fn true_weakness(chair: Chair) -> Text {
+  "{chair.flaw.title} at the {chair.frame.junctions[chair.weak_joint].name}"
+}
+
+fn true_limit(kg: Int) -> Text {
+  if kg < 300 { "{kg}" } else { "300+" }
+}
+
+test "the creak names the softest joint, and only while one is soft" (
+  seed: u64,
+  first: Lean,
+  second: Lean,
+  turn: u8,
+) {
+  var game = Game(seed)
+  game.skip("{keys_to_lean(first)}{up}", Int(turn) % 128)
+  game.play(keys_to_lean(second - first), 0)
+  while game.app.shift.stage is :testing {
+    advice = game.screen().lines()[22].trim()
+    trial = game.app.shift.trial
+    softest = trial.softnesses().max() else panic("a chair has joints")
+    var creaks = List<Text>()
+    for at, junction in trial.chair.frame.junctions {
+      if trial.joints[at].softness == softest {
+        creaks.push("Creak!  The joint at the {junction.name} is softening.")
+      }
+    }
+
+    expect if softest > 0 { creaks.has(advice) } else { not advice.contains("Creak") }
+    game.skip("", 9)
+  }
+}
+
+test "the verdict names the weak joint, the one that broke, and the limit at each lean" (
+  seed: u64,
+  first: Lean,
+  second: Lean,
+  turn: u8,
+) {
+  var game = Game(seed)
+  game.skip("{keys_to_lean(first)}{up}", turn)
+  game.skip(keys_to_lean(second - first), 700)
+  rows = game.screen().lines().map(row => row.words().list().join(" "))
+  (trial, lean) = (game.app.shift.trial, game.app.shift.trial.ram.lean)
+  lean_names = ["back 3", "back 2", "back 1", "upright", "forward 1", "forward 2", "forward 3"]
+  expect rows[20]
+    == if trial.outcome is some(:wrecked(_)) {
+      broken = trial.joints.find_where(joint => joint.is_broken()) else panic("none is broken")
+      "WRECKED The {trial.chair.frame.junctions[broken].name} gave way"
+        + " at {trial.ram.load / 1000} kg (lean: {lean_names[lean + 3]})."
+    } else {
+      "SOLD Rated 300 kg, and sold for $300."
+    }
+
+  expect rows[21] == "Its weakness was {true_weakness(trial.chair)}."
+  limits = List.filled_by(7, at => {
+    limit = true_limit(trial.chair.limit_kg(at - 3))
+    if at - 3 == lean { "[{limit}]" } else { limit }
+  })
+
+  expect rows[22] == "Limit at each lean: back {limits.join(" ")} forward"
+}
+
+test "a chair that's never loaded leaves unsold, and its weakness is still shown" {
+  var game = Game(u64(each(0..6)))
+  game.skip("", 601)
+  expect game.screen().contains("UNSOLD") and game.screen().contains("Takings $0")
+  expect game.screen().contains("Its weakness was {true_weakness(game.app.shift.trial.chair)}.")
+}
+
+test "the screen has the scene and the graph side by side, as their own tests see them" {
+  var game = Game(u64(each(0..3)))
+  game.skip(up, each(30, 70, 700))
+  var expected = tui.Frame.new((80, 18))
+  var left_side = tui.Frame.new((42, 18)), right_side = tui.Frame.new((35, 18))
+  scene.draw(edit left_side, game.app.shift)
+  graph.draw(edit right_side, game.app.shift.trial)
+  expected.put_frame(1, 0, left_side)
+  expected.put_frame(44, 0, right_side)
+  expect game.picture() == expected.text().lines().join("\n")
+}
+
 test "the game begins with its instructions, and nothing moves during a pause" {
   var game = Game { app: App(1), session: ui.Session.new((80, 24)) }
   expect game.screen().contains("hidden weak joint") and not game.screen().contains("…")
@@ -109,12 +204,11 @@ test "the game begins with its instructions, and nothing moves during a pause" {
   expect game.app.shift.trial.ram.load > before.trial.ram.load
 }
 
-// Sells every chair that's left at 32 kg. Most of the ticks aren't drawn, to save time.
+// Sells every chair that's left at 32 kg.
 fn Game.finish_shift(edit self) {
   while @app.shift.stage is not :over {
     for (keys, ticks) in [(up, 20), (" ", 80), ("\r", 40), ("\r", 2 * shift.belt_ticks)] {
-      @play(keys, 0)
-      for _ in 0..ticks { @app.tick() }
+      @skip(keys, ticks)
     }
   }
 }
@@ -125,7 +219,7 @@ test "a shift ends with a report, and Enter starts the next" {
   expect game.screen().contains("End of shift 7") and game.screen().contains("Takings $256")
   expect game.screen().count("    $32") == 8 and not game.screen().contains("…")
   report = game.screen()
-  expect game.app.shift.chairs.all(made => report.contains(verdict.weakness(made)))
+  expect game.app.shift.chairs.all(made => report.contains(true_weakness(made)))
 
   game.play("\r", shift.belt_ticks)
   expect game.screen().contains("Chair 1 of 8") and game.screen().contains("Takings $0")
