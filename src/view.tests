@@ -227,6 +227,61 @@ test "a shift ends with a report, and Enter starts the next" {
   expect game.screen().contains("End of shift 8") and game.screen().contains("Your best is $256.")
 }
 
+type Plan = sell | wreck | ignore
+
+// Plays one chair to this plan, and returns what the report should say that it sold for.
+fn Game.follow(edit self, plan: Plan) -> Text {
+  match plan {
+    :sell => for (keys, ticks) in [(up, 20), (" ", 80), ("\r", 40)] { @skip(keys, ticks) }
+    :wreck => @skip("{keys_to_lean(-3)}{up}", 700)
+    :ignore => @skip("", 700)
+  }
+
+  @skip("\r", 2 * shift.belt_ticks)
+  match plan {
+    :sell => "$32"
+    :wreck => "wrecked"
+    :ignore => "$0"
+  }
+}
+
+test "the report has each chair's weakness, best limit and price" (seed: u64, plans: [Plan; 8]) {
+  var game = Game(seed), expected = List<Text>(), all_limits = 0
+  for at, plan in plans {
+    sale = game.follow(plan)
+    chair = game.app.shift.chairs[at]
+    best = List.filled_by(7, notch => chair.limit_kg(notch - 3)).max() else panic("there are leans")
+    expected.push("{chair.design.title} {true_weakness(chair)} {true_limit(best)} {sale}")
+    all_limits += best
+  }
+
+  rows = game.screen().lines().map(row => row.replace("│", "").words().list().join(" "))
+  heading = rows.find("Chair Weakness Limit Sold") else panic("there's no report")
+  expect rows[heading + 1..heading + 9] == expected
+
+  takings = 32 * plans.count(plan => plan is :sell)
+  percent = 100 * takings / all_limits
+  expect rows[heading + 10] == "Takings ${takings}, which is {percent}% of the limits."
+  expect rows[heading + 11].starts_with("The kindling") == (percent < 25)
+}
+
+test "the best takings are those of all the earlier shifts" {
+  var game = Game(7)
+  for (sales, remark) in [
+    (2, "Takings $64"),
+    (3, "That beats your best, $64."),
+    (1, "Your best is $96."),
+    (3, "Your best is $96."),
+  ] {
+    for at in 0..8 {
+      _ = game.follow(if at < sales { :sell } else { :ignore })
+    }
+
+    expect game.screen().contains(remark) and game.screen().contains("best") == (sales != 2)
+    game.skip("\r", shift.belt_ticks)
+  }
+}
+
 test "any keys can be played on a screen of any size" (
   seed: u64,
   columns: u8,
