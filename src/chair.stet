@@ -46,10 +46,14 @@ fn response(built: Frame, lean: Lean) -> Response {
   }
 }
 
-// The factory sizes each joint to bear some load at the lean that's hardest on it. The weak joint
-// bears about half of that.
 pub fn Chair.new(design: Design, edit rng: Rng) -> Chair {
   built = design.build(edit rng)
+  Chair.glued(design, built, edit rng)
+}
+
+// The factory sizes each joint to bear some load at the lean that's hardest on it. The weak joint
+// bears about half of that.
+pub fn Chair.glued(design: Design, take built: Frame, edit rng: Rng) -> Chair {
   responses = List.filled_by(2 * max_lean + 1, at => response(built, at - max_lean))
   grade_kg = between(edit rng, 100.0, 170.0)
   weak_joint = rng.below(built.junctions.size)

@@ -62,11 +62,19 @@ pub spec fn Shift.is_next_tick(self, before: Shift) -> Bool {
 
 // Every design comes up once before any comes up again.
 pub fn Shift.new(seed: u64) -> Shift {
+  claim result.chairs.size == 8 and result.position == 0 and result.stage is :arriving
+
   var rng = random.new(seed), chairs = List<Chair>(), designs = List<Design>()
   while chairs.size < chairs_per_shift {
     if designs.is_empty() { designs = rng.sample(Design.all, Design.all.size) }
     chairs.push(Chair(designs.pop() else panic("there are designs"), edit rng))
   }
+
+  Shift.of(chairs)
+}
+
+pub fn Shift.of(take chairs: List<Chair>) -> Shift {
+  require not chairs.is_empty()
 
   Shift { trial: Trial(chairs[0]), chairs }
 }

@@ -1,5 +1,7 @@
 // A Session runs the view with no terminal.
+import random
 import ./chair { Chair }
+import ./design { Design }
 import ./ram { Lean }
 
 const up = "\x1b[A"
@@ -172,6 +174,36 @@ test "the verdict names the weak joint, the one that broke, and the limit at eac
   })
 
   expect rows[22] == "Limit at each lean: back {limits.join(" ")} forward"
+}
+
+// Returns a shift of one chair, with a frame that comes from one seed and a flaw from the other.
+fn shift_of_one(kind: Design, frame_seed: u64, flaw_seed: u64) -> Shift {
+  var frame_rng = random.new(frame_seed), flaw_rng = random.new(flaw_seed)
+  Shift.of([Chair.glued(kind, kind.build(edit frame_rng), edit flaw_rng)])
+}
+
+fn styled_screen(shift: Shift) -> List<List<tui.Run>> {
+  var session = ui.Session.new((80, 24))
+  session.render((edit provider) => with ui.View = edit provider { show_machine(shift, 80) }).runs()
+}
+
+test "until a joint softens, the screen is the same whatever the flaw, even in its colors" (
+  kind: Design,
+  frame_seed: u64,
+  flaw_seed: u64,
+  moves: List<Command>,
+) {
+  var twins = [flaw_seed, flaw_seed +% 1].map(seed => shift_of_one(kind, frame_seed, seed))
+  for command in [Command.drive(:press), :drive(:press), :drive(:press)] + moves.first_items(12) {
+    expect styled_screen(twins[0]) == styled_screen(twins[1])
+    for edit twin in twins {
+      twin.obey(command)
+      for _ in 0..10 { twin.tick() }
+    }
+
+    has_softened = twins.any(twin => twin.trial.readings.any(reading => reading.is_soft))
+    if has_softened or twins[0].trial.outcome is not none { return }
+  }
 }
 
 test "a chair that's never loaded leaves unsold, and its weakness is still shown" {
