@@ -116,5 +116,5 @@ test "the flaw can be of any kind, and at any joint" {
   kind = each(Design.all)
   chairs = List.filled_by(60, seed => chair_from(kind, u64(seed)))
   expect Set.of(chairs.map(chair => chair.weak_joint)).size == chairs[0].joint_count()
-  expect Set.of(chairs.map(chair => chair.flaw)).size == 4
+  expect Set.of(chairs.map(chair => chair.flaw.title)).size == 4
 }

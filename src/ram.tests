@@ -36,6 +36,8 @@ test "the ram leans a notch at a time, up to three each way" {
   for _ in 0..5 { ram.lean_forward() }
   ram.run(:hold, 4)
   expect ram.lean == 1
+  ram.run(:hold, 1)
+  expect ram.lean == 2
   ram.run(:hold, 40)
   expect ram.lean == 3
 

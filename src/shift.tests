@@ -53,3 +53,8 @@ test "a seed always brings the same chairs, with every design among them" (seed:
   expect Shift(seed).chairs == Shift(seed).chairs and Shift(seed).chairs != Shift(seed +% 1).chairs
   expect Design.all.all(kind => Shift(seed).chairs.any(made => made.design == kind))
 }
+
+test "every design comes up once before any comes up again" (seed: u64) {
+  designs = Shift(seed).chairs.map(made => made.design)
+  expect Set.of(designs[..6]).size == 6 and designs[6] != designs[7]
+}

@@ -106,6 +106,11 @@ pub fn Trial.obey(edit self, command: Command) {
   // A sale can't be undone.
   claim if old @ram.drive is :lift { identical(self, old self) }
 
+  // Until then, the ram takes every order, and a chair with any rating can be sold.
+  claim if @outcome is none and old @ram.drive is not :lift and command is :drive(drive) {
+    @ram.drive == if drive is :lift and @record.rating == 0 { :back_off } else { drive }
+  }
+
   if @outcome is not none or @ram.drive is :lift { return }
   match command {
     :drive(:lift) if @record.rating == 0 => @ram.drive = :back_off
@@ -154,6 +159,17 @@ pub fn Trial.tick(edit self) {
       if @chair.stress(at, @ram.lean, @ram.load) > 1_000_000 {
         @joints[at].softness >= before.softness + 40
       }
+    }
+  }
+
+  // Each joint softens by its own stress and its own condition.
+  claim if old @outcome is none and @outcome is not some(:wrecked(_)) {
+    every at, before in old @joints {
+      @joints[at].softness
+        == joint.settled_softness(
+          @chair.stress(at, @ram.lean, @ram.load),
+          @chair.condition(at).onset,
+        ).clamp(before.softness - 20, before.softness + 40)
     }
   }
 
