@@ -157,3 +157,60 @@ test "the chair is drawn in the shape that its load and its soft joints give it"
     expect picture.dots_in(palette.wood).all(dot => is_near(dot, wood, 6.0))
   }
 }
+
+// Returns the mean position of the dots that have this style, in the large picture.
+fn center_of(shift: Shift, style: Style) -> Point {
+  dots = Camera.large.photograph(shift).dots_in(style)
+  expect not dots.is_empty()
+  var total = Point(0.0, 0.0)
+  for dot in dots { total = total.plus(dot) }
+  total.times(1.0 / F64(dots.size))
+}
+
+test "the sitter's lap rests on the bent seat" (seed: u64, lean: Lean) {
+  history = pressed_to_the_end(seed, lean, lean, 0)
+  for shift in [history[0], history[history.size / 2]] {
+    picture = Camera.large.photograph(shift)
+    seat =
+      [hips, thighs].map(at => shift.trial.chair.frame.position(present_shape(shift.trial), at))
+
+    // The lap is 8 cm thick, and its middle is 8.3 cm above the middle of the seat.
+    for (at, height) in [(0, 5.3), (0, 11.3), (1, 5.3), (1, 11.3)] {
+      lap = Camera.large.place(seat[at].plus(Point(0.0, height)))
+      expect picture.style_at(lap) is not none or picture.letters.has(picture.cell_of(lap))
+    }
+  }
+}
+
+test "the sitter leans the way that the ram does" (seed: u64) {
+  centers = [-3, 0, 3].map(lean => {
+    var shift = Shift(seed)
+    shift.lean_to(lean)
+    shift.wait(belt_ticks + 12)
+    center_of(shift, palette.machine).x
+  })
+
+  expect centers[0] < centers[1] < centers[2]
+}
+
+test "the belt brings a chair in from the left, and takes it out to the right" (seed: u64) {
+  var shift = Shift(seed)
+  shift.wait(5)
+  arriving = center_of(shift, palette.wood).x
+  shift.wait(700)
+  at_rest = center_of(shift, palette.wood).x
+  shift.move_on()
+  shift.wait(10)
+  expect arriving + 10.0 < at_rest < center_of(shift, palette.wood).x - 10.0
+}
+
+test "a wreck falls in a heap, and the sitter is hoisted clear" (seed: u64) {
+  var history = pressed_to_the_end(seed, -3, -3, 0)
+  var shift = history.pop() else panic("time passed")
+  shift.wait(collapse_ticks)
+  picture = Camera.large.photograph(shift)
+  heap = picture.dots_in(palette.wood)
+  heap_top = 45.0
+  expect not heap.is_empty() and heap.all(dot => dot.y < heap_top)
+  expect picture.dots_in(palette.machine).all(dot => dot.y > heap_top)
+}
