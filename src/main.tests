@@ -4,6 +4,7 @@ import system { FakeEnv, FakeLog, FakeStdin, FakeStdout }
 import tasks
 import unix { FakeTerminal }
 import extra/tui
+import ./design
 
 with Env = FakeEnv.new(),
   Log = FakeLog.new(),
@@ -99,4 +100,21 @@ test "--seed chooses the shift" {
   seed = each(0..6)
   title = App(u64(seed)).shift.chairs[0].design.title
   expect Film("{seed}", 2s).time_of("Chair 1 of 8  {title}") < 2s
+}
+
+test "without --seed, the shifts differ" {
+  run_as_written()  // If a key were lost, the program would rightly keep running.
+  var titles = Set<Text>()
+  for _ in 0..8 {
+    Stdin.after(1s, "\r")
+    Stdin.after(2s, "q")
+    start = Stdout.out.size
+    expect main() == 0
+    output = Stdout.out
+    titles.extend(
+      design.Design.all.map(kind => "{kind.title}").filter(title => output[start..].contains(title))
+    )
+  }
+
+  expect titles.size > 1
 }

@@ -36,13 +36,23 @@ fn Game.play(edit self, keys: Str, ticks: Int) {
 }
 
 test "the arrows and WASD drive the ram" {
-  (press, back_off, back, forward) = each((up, down, left, right), ("w", "s", "a", "d"))
+  (press, back_off, back, forward) =
+    each((up, down, left, right), ("w", "s", "a", "d"), ("W", "S", "A", "D"))
   var game = Game(1)
   game.play(press, 20)
   game.play(" {forward}", 20)
   expect game.app.shift.trial.ram.load == 32_000 and game.app.shift.trial.ram.lean == 1
   game.play("{back_off}{back}{back}", 40)
   expect game.app.shift.trial.ram.load == 0 and game.app.shift.trial.ram.lean == -1
+}
+
+test "P pauses and Q quits, in either case" {
+  (pause, quit) = each(("p", "q"), ("P", "Q"))
+  var game = Game(1)
+  game.play(pause, 0)
+  expect game.app.is_paused and not game.session.has_quit()
+  game.play(quit, 0)
+  expect game.session.has_quit()
 }
 
 // Counts the marks on the picture, and lets a tick pass, until the trial ends.
@@ -81,6 +91,42 @@ test "the gauges follow the ram, the count and the rating" {
   expect game.screen().contains("26 s  · · · · ● · ·   lean: forward 1")
   game.play("\r", 20)
   expect game.screen().contains("$ h h h h h h h   Takings $32")
+}
+
+test "the gauge says that the ram is braking until its load turns" {
+  var game = Game(1)
+  for (keys, ticks, motion) in [
+    (up, 20, "16 kg ↑ pressing, can stop at 32"),
+    (down, 19, "32 kg ↑ braking, can stop at 32"),
+    ("", 11, "27 kg ↓ easing, can stop at 24"),
+    (up, 1, "26 kg ↓ braking, can stop at 24"),
+    (" ", 1, "26 kg ↓ braking, can stop at 24"),
+    ("", 8, "24 kg = holding"),
+  ] {
+    game.play(keys, ticks)
+    words = game.screen().lines()[19].words().list()
+    expect words[1..3].join(" ") + " " + words[4..].join(" ") == motion
+  }
+}
+
+test "the count stops once its load is the rating, and the lean shows where it's going" {
+  var game = Game(1)
+  game.play(up, 20)
+  game.play(" ", 80)
+  game.play(right.repeat(3), 1)
+  expect game.screen().contains("Rating  32 kg") and not game.screen().contains("counting")
+  expect game.screen().contains("· · · · ● · ○   lean: forward 1")
+}
+
+test "a wreck is crossed off, and Enter is offered only once it works" {
+  var game = Game(1)
+  game.play(up, 0)
+  while game.app.shift.stage is :testing { game.app.tick() }
+  game.play("", 19)
+  expect game.screen().contains("x h h h h h h h   Takings $0")
+  expect not game.screen().contains("Enter move on")
+  game.play("", 1)
+  expect game.screen().contains("Enter move on")
 }
 
 test "the weak joint is revealed when a chair is sold or wrecked, and not before" {
@@ -174,6 +220,8 @@ test "the verdict names the weak joint, the one that broke, and the limit at eac
   })
 
   expect rows[22] == "Limit at each lean: back {limits.join(" ")} forward"
+  picked_out = styled_screen(game.app.shift)[22].filter(run => run.style == palette.good)
+  expect picked_out.map(run => "{run.text.trim()}") == [limits[trial.chair.best_lean() + 3]]
 }
 
 // Returns a shift of one chair, with a frame that comes from one seed and a flaw from the other.
@@ -228,6 +276,7 @@ test "the screen has the scene and the graph side by side, as their own tests se
 test "the game begins with its instructions, and nothing moves during a pause" {
   var game = Game { app: App(1), session: ui.Session.new((80, 24)) }
   expect game.screen().contains("hidden weak joint") and not game.screen().contains("…")
+  expect game.screen().contains("holds for 3 seconds")
   game.play("\r{up}", 30)
   before = copy game.app.shift
   game.play("p{down}{left}", 100)
