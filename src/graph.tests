@@ -109,15 +109,24 @@ test "the trace passes through each reading at the present lean, and nowhere els
   expect drawn.all(dot => is_near(dot, path, 4.6) or is_near(dot, [now], 5.0))
 }
 
-test "the trace is red from where a joint softened, and not before" (kind: Design, seed: u64) {
-  (trial, notes) = pressed_for(kind, seed, 700, -1)
-  firm_ticks = notes.count(note => not note.is_soft)
-  expect Chart(pressed_for(kind, seed, firm_ticks, -1).0).picture.dots_in(palette.danger).is_empty()
+fn check_redness(kind: Design, seed: u64) {
+  (_, notes) = pressed_for(kind, seed, 700, -1)
+  start = notes.find_where(note => note.is_soft) else notes.size
+  expect Chart(pressed_for(kind, seed, start, -1).0).picture.dots_in(palette.danger).is_empty()
 
-  chart = Chart(trial)
-  soft = chart.path(notes[firm_ticks - 1..])
+  // A chair that outlasts the ram firms up again as it lifts.
+  end = start + (notes[start..].find_where(note => not note.is_soft) else (notes.size - start))
+  chart = Chart(pressed_for(kind, seed, end, -1).0)
   red = chart.picture.dots_in(palette.danger)
-  expect soft.all(at => is_near(at, red, 1.5))
+  expect chart.path(notes[start - 1..end]).all(at => is_near(at, red, 1.5))
+}
+
+test "the trace is red from where a joint softened, and not before" (kind: Design, seed: u64) {
+  check_redness(kind, seed)
+}
+
+test "the trace is red for a chair that softens but outlasts the ram" {
+  check_redness(:bar_stool, 5_242_882)
 }
 
 test "the dotted line is the firm chair's, and the labels are true to the plot" (
@@ -142,4 +151,37 @@ test "the dotted line is the firm chair's, and the labels are true to the plot" 
   expect chart.lines[0].trim()
     == "Give {(10.0 * now.give).round()} mm"
       + if now.is_soft { ", {over.round()}% over" } else { "" }
+}
+
+// Leans, and then drives the ram until it would come to rest at about this load.
+fn Trial.go_to(edit self, lean: Lean, kg: Int) {
+  for _ in 0..(lean - @ram.aim).abs() {
+    @obey(if lean > @ram.aim { :lean_forward } else { :lean_back })
+  }
+
+  is_rising = @ram.load < 1000 * kg
+  @obey(:drive(if is_rising { :press } else { :back_off }))
+  while @outcome is none and (@ram.resting_load() < 1000 * kg) == is_rising { @tick() }
+  @obey(:drive(:hold))
+  while @outcome is none and @ram.speed != 0 { @tick() }
+}
+
+test "the trace leaves the line before a break, even after a far greater load" (
+  kind: Design,
+  seed: u64,
+) {
+  var rng = random.new(seed)
+  chair = Chair(kind, edit rng)
+  best = chair.best_lean()
+  worst = List.filled_by(7, at => Lean(at - 3)).min_by(lean => chair.limit_kg(lean)) else 0
+  var trial = Trial(chair)
+  trial.go_to(best, chair.limit_kg(best) - 4)
+  trial.go_to(best, chair.limit_kg(worst) + 5)
+  trial.go_to(worst, chair.limit_kg(worst) + 5)
+  while trial.outcome is none { trial.tick() }
+  expect trial.outcome is some(:wrecked(_))
+
+  (chart, last) = (Chart(trial), trial.readings[trial.readings.size - 2])
+  firm = chart.place(last.load, chair.firm_give(last.lean, last.load))
+  expect chart.place(last.load, last.give).y - firm.y >= 1.5
 }
