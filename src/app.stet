@@ -10,6 +10,7 @@ pub type App {
   // The highest takings of the shifts before this one.
   pub readonly earlier_best: Int? = none,
 }
+  claim @shift.chairs.size == 8
 
 pub fn App.new(seed: u64) -> App { App { seed, shift: Shift(seed) } }
 
