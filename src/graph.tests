@@ -3,6 +3,7 @@ import ./chair { Chair }
 import ./design { Design }
 import ./picture { Picture, is_near }
 import ./ram { Lean }
+import ./shift { Shift }
 import ./trial { Reading }
 
 // Leans, and then presses until the chair breaks or the ram lifts.
@@ -184,4 +185,18 @@ test "the trace leaves the line before a break, even after a far greater load" (
   (chart, last) = (Chart(trial), trial.readings[trial.readings.size - 2])
   firm = chart.place(last.load, chair.firm_give(last.lean, last.load))
   expect chart.place(last.load, last.give).y - firm.y >= 1.5
+}
+
+test "a brittle joint lifts the trace by a row, after 270 kg at another lean" {
+  // This chair has dry glue. It holds 277 kg leaning forward, but only 42 kg leaning back.
+  var trial = Trial(Shift(99).chairs[0])
+  trial.go_to(3, 270)
+  trial.go_to(3, 45)
+  trial.go_to(-3, 45)
+  while trial.outcome is none { trial.tick() }
+  expect trial.outcome is some(:wrecked(_))
+
+  (chart, last) = (Chart(trial), trial.readings[trial.readings.size - 2])
+  firm = chart.place(last.load, trial.chair.firm_give(last.lean, last.load))
+  expect chart.place(last.load, last.give).y - firm.y >= 4.0
 }
