@@ -2,9 +2,9 @@ import random
 import ./chair { Chair }
 import ./design { Design }
 import ./picture { Picture, is_near }
-import ./ram { Lean }
+import ./ram { Drive, Lean }
 import ./shift { Shift }
-import ./trial { Reading }
+import ./trial { Command, Reading }
 
 // Leans, and then presses until the chair breaks or the ram lifts.
 fn pressed_to_the_end(kind: Design, seed: u64, lean: Lean) -> Trial {
@@ -154,20 +154,48 @@ test "the dotted line is the firm chair's, and the labels are true to the plot" 
       + if now.is_soft { ", {over.round()}% over" } else { "" }
 }
 
-// Leans, and then drives the ram until it would come to rest at about this load.
-fn Trial.go_to(edit self, lean: Lean, kg: Int) {
-  for _ in 0..(lean - @ram.aim).abs() {
-    @obey(if lean > @ram.aim { :lean_forward } else { :lean_back })
-  }
+// A trial that remembers how it stood a tick ago.
+type Play { trial: Trial, before: Trial }
 
-  is_rising = @ram.load < 1000 * kg
-  @obey(:drive(if is_rising { :press } else { :back_off }))
-  while @outcome is none and (@ram.resting_load() < 1000 * kg) == is_rising { @tick() }
-  @obey(:drive(:hold))
-  while @outcome is none and @ram.speed != 0 { @tick() }
+fn Play.new(chair: Chair) -> Play { Play { trial: Trial(chair), before: Trial(chair) } }
+
+fn Play.wait(edit self, ticks: Int) {
+  for _ in 0..ticks {
+    if @trial.outcome is not none { return }
+    @before = @trial
+    @trial.tick()
+  }
 }
 
-test "the trace leaves the line before a break, even after a far greater load" (
+fn Play.lean_to(edit self, lean: Lean) {
+  command: Command = if lean > @trial.ram.aim { :lean_forward } else { :lean_back }
+  for _ in 0..(lean - @trial.ram.aim).abs() { @trial.obey(command) }
+}
+
+// Leans, and then drives the ram until it would come to rest at about this load.
+fn Play.go_to(edit self, lean: Lean, kg: Int) {
+  @lean_to(lean)
+  is_rising = @trial.ram.load < 1000 * kg
+  @trial.obey(:drive(if is_rising { :press } else { :back_off }))
+  while @trial.outcome is none and (@trial.ram.resting_load() < 1000 * kg) == is_rising { @wait(1) }
+  @trial.obey(:drive(:hold))
+  while @trial.outcome is none and @trial.ram.speed != 0 { @wait(1) }
+}
+
+// Returns how many dots the trace of the last second was above the line, just before the end.
+fn Play.last_rise(self) -> F64 {
+  chart = Chart(@before)
+  var rise = 0.0
+  for reading in @before.readings.last_items(20) {
+    if reading.lean != @before.ram.lean or reading.load > 1000 * chart.top_kg { continue }
+    firm = chart.place(reading.load, @before.chair.firm_give(reading.lean, reading.load))
+    rise = max(rise, chart.place(reading.load, reading.give).y - firm.y)
+  }
+
+  rise
+}
+
+test "the trace rises by a row before a break, even after a far greater load" (
   kind: Design,
   seed: u64,
 ) {
@@ -175,28 +203,45 @@ test "the trace leaves the line before a break, even after a far greater load" (
   chair = Chair(kind, edit rng)
   best = chair.best_lean()
   worst = List.filled_by(7, at => Lean(at - 3)).min_by(lean => chair.limit_kg(lean)) else 0
-  var trial = Trial(chair)
-  trial.go_to(best, chair.limit_kg(best) - 4)
-  trial.go_to(best, chair.limit_kg(worst) + 5)
-  trial.go_to(worst, chair.limit_kg(worst) + 5)
-  while trial.outcome is none { trial.tick() }
-  expect trial.outcome is some(:wrecked(_))
+  var play = Play(chair)
+  play.go_to(best, chair.limit_kg(best) - 4)
+  play.go_to(best, chair.limit_kg(worst) + 5)
+  play.go_to(worst, chair.limit_kg(worst) + 5)
+  play.wait(700)
+  expect play.trial.outcome is some(:wrecked(_)) and play.last_rise() >= 4.0
+}
 
-  (chart, last) = (Chart(trial), trial.readings[trial.readings.size - 2])
-  firm = chart.place(last.load, chair.firm_give(last.lean, last.load))
-  expect chart.place(last.load, last.give).y - firm.y >= 1.5
+test "the trace rises by a row before a break, whatever the loads and leans before it" (
+  kind: Design,
+  seed: u64,
+  detours: List<(Lean, u8)>,
+  last: Lean,
+  ending: Drive,
+) {
+  var rng = random.new(seed)
+  chair = Chair(kind, edit rng)
+  best = chair.best_lean()
+  var play = Play(chair)
+  play.go_to(best, chair.limit_kg(best) - 4)
+  for (lean, ticks) in detours.first_items(2) {
+    play.lean_to(lean)
+    play.wait(Int(ticks) % 16)
+  }
+
+  play.go_to(best, min(chair.limit_kg(last) + 5, 300))
+  play.lean_to(last)
+  play.wait(24)
+  play.trial.obey(:drive(ending))
+  play.wait(700)
+  expect play.trial.outcome is some(:rated(_)) or play.last_rise() >= 4.0
 }
 
 test "a brittle joint lifts the trace by a row, after 270 kg at another lean" {
   // This chair has dry glue. It holds 277 kg leaning forward, but only 42 kg leaning back.
-  var trial = Trial(Shift(99).chairs[0])
-  trial.go_to(3, 270)
-  trial.go_to(3, 45)
-  trial.go_to(-3, 45)
-  while trial.outcome is none { trial.tick() }
-  expect trial.outcome is some(:wrecked(_))
-
-  (chart, last) = (Chart(trial), trial.readings[trial.readings.size - 2])
-  firm = chart.place(last.load, trial.chair.firm_give(last.lean, last.load))
-  expect chart.place(last.load, last.give).y - firm.y >= 4.0
+  var play = Play(Shift(99).chairs[0])
+  play.go_to(3, 270)
+  play.go_to(3, 45)
+  play.go_to(-3, 45)
+  play.wait(700)
+  expect play.trial.outcome is some(:wrecked(_)) and play.last_rise() >= 4.0
 }
