@@ -22,6 +22,7 @@
 - A soft joint firms up again when it's relieved, half as fast as it can soften, and keeps its full strength.
 - A chair's limits are for a steady lean. Rocking between leans can earn a few percent more.
 - The graph shows only the readings that were taken at the present lean. Joints that soften together add up on it.
+- The graph's axes fit the loads since the ram came to its present lean, so an older trace can run off their end.
 - A chair can bend out of the picture. A soft joint that goes with it is marked at the nearest edge.
 - The picture shows a joint slipping by half a radian at most, though the graph counts all of its give.
 - Enter doesn't dismiss a verdict in its first second.

@@ -22,8 +22,12 @@ const bottom_margin = 2
 // `top_load` and `top_give` are where the axes end.
 type Plot { dots: Dots, top_load: Grams, top_give: F64 }
 
+// The axes fit the loads since the ram came to its present lean. Another lean may hold six times as
+// much, and at that scale a softening joint would hardly lift the trace.
 fn Plot.new(trial: Trial, columns: Size, rows: Size) -> Plot {
-  peak_kg = (trial.record.loads.max() else 0) / grams_per_kg
+  before_lean = trial.readings.find_last_where(reading => reading.lean != trial.ram.lean) else -1
+  loads = trial.readings[before_lean + 1..].map(reading => reading.load)
+  peak_kg = (loads.max() else 0) / grams_per_kg
   top_load = min((peak_kg + 10).round_up(axis_step_kg), max_kg) * grams_per_kg
   top_give = headroom * trial.chair.firm_give(trial.ram.lean, top_load)
   Plot { dots: Dots(columns, rows), top_load, top_give }

@@ -245,3 +245,19 @@ test "a brittle joint lifts the trace by a row, after 270 kg at another lean" {
   play.wait(700)
   expect play.trial.outcome is some(:wrecked(_)) and play.last_rise() >= 4.0
 }
+
+test "back at a lean with less load, the axes are shorter, and its old trace runs off their end" {
+  var play = Play(Shift(99).chairs[0])
+  play.go_to(3, 120)
+  play.go_to(3, 30)
+  expect Chart(play.trial).top_kg == 150
+
+  for lean in [2, 3] {
+    play.lean_to(lean)
+    play.wait(4)
+  }
+
+  chart = Chart(play.trial)
+  end = chart.place(50_000, play.trial.chair.firm_give(3, 50_000))
+  expect chart.top_kg == 50 and is_near(end, chart.picture.dots_in(palette.machine), 1.0)
+}
