@@ -261,6 +261,12 @@ test "a chair that's never loaded leaves unsold, and its weakness is still shown
   expect game.screen().contains("Its weakness was {true_weakness(game.app.shift.trial.chair)}.")
 }
 
+test "the header doesn't mark an unsold chair as sold" {
+  var game = Game(1)
+  game.skip("", 601)
+  expect game.screen().lines()[0].ends_with(" - h h h h h h h   Takings $0")
+}
+
 test "the screen has the scene and the graph side by side, as their own tests see them" {
   var game = Game(u64(each(0..3)))
   game.skip(up, each(30, 70, 700))
