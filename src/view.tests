@@ -314,31 +314,45 @@ test "a shift ends with a report, and Enter starts the next" {
   expect game.screen().contains("End of shift 8") and game.screen().contains("Your best is $256.")
 }
 
-type Plan = sell | wreck | ignore
+// How to play a chair, and what the verdict, the header and the report should then say of it.
+table Plan | stamp: Str | mark: Str | sale: Str {
+  sell     | "SOLD"     | "$"       | "$32"
+  wreck    | "WRECKED"  | "x"       | "wrecked"
+  ignore   | "UNSOLD"   | "-"       | "unsold"
+}
 
-// Plays one chair to this plan, and returns what the report should say that it sold for.
-fn Game.follow(edit self, plan: Plan) -> Text {
+// Plays one chair to this plan, as far as its verdict.
+fn Game.follow(edit self, plan: Plan) {
   match plan {
     :sell => for (keys, ticks) in [(up, 20), (" ", 80), ("\r", 40)] { @skip(keys, ticks) }
     :wreck => @skip("{keys_to_lean(-3)}{up}", 700)
     :ignore => @skip("", 700)
   }
+}
 
-  @skip("\r", 2 * shift.belt_ticks)
-  match plan {
-    :sell => "$32"
-    :wreck => "wrecked"
-    :ignore => "$0"
+fn Game.move_on(edit self) { @skip("\r", 2 * shift.belt_ticks) }
+
+test "the verdict and the header say what became of each chair" (seed: u64, plans: [Plan; 8]) {
+  var game = Game(seed)
+  for at, plan in plans {
+    game.follow(plan)
+    screen = game.screen()
+    marks = List.filled_by(8, other => if other <= at { "{plans[other].mark}" } else { "h" })
+    takings = 32 * plans[..at + 1].count(done => done is :sell)
+    expect screen.lines()[0].ends_with(" {marks.join(" ")}   Takings ${takings}")
+    expect screen.lines()[20].words().first() == plan.stamp
+    game.move_on()
   }
 }
 
 test "the report has each chair's weakness, best limit and price" (seed: u64, plans: [Plan; 8]) {
   var game = Game(seed), expected = List<Text>(), all_limits = 0
   for at, plan in plans {
-    sale = game.follow(plan)
+    game.follow(plan)
+    game.move_on()
     chair = game.app.shift.chairs[at]
     best = List.filled_by(7, notch => chair.limit_kg(notch - 3)).max() else panic("there are leans")
-    expected.push("{chair.design.title} {true_weakness(chair)} {true_limit(best)} {sale}")
+    expected.push("{chair.design.title} {true_weakness(chair)} {true_limit(best)} {plan.sale}")
     all_limits += best
   }
 
@@ -361,7 +375,8 @@ test "the best takings are those of all the earlier shifts" {
     (3, "Your best is $96."),
   ] {
     for at in 0..8 {
-      _ = game.follow(if at < sales { :sell } else { :ignore })
+      game.follow(if at < sales { :sell } else { :ignore })
+      game.move_on()
     }
 
     expect game.screen().contains(remark) and game.screen().contains("best") == (sales != 2)
