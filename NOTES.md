@@ -17,6 +17,7 @@
 - A load that's rising still earns a rating, which is the lowest load of the last three seconds.
 - Selling can't be undone, and a chair can still break while the ram reverses. Before there's a rating, Enter only backs off.
 - When the time runs out, the ram lifts as it does for a sale. A chair with no rating leaves unsold, rated 0.
+- The header marks each chair `$` if it sold, `-` if it left unsold, `x` if it was wrecked and `h` until then.
 - The ram leans one notch in a fifth of a second. Each new chair finds it upright and unloaded.
 - Sound joints soften and break too, under two or three times the load, so the joint that breaks isn't always the weak one.
 - A soft joint firms up again when it's relieved, half as fast as it can soften, and keeps its full strength.

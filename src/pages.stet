@@ -48,6 +48,7 @@ fn best_kg(chair: Chair) -> Size {
 
 fn show_result(chair: Chair, outcome: Outcome) {
   sale = match outcome {
+    :rated(0) => run(" unsold", palette.danger)
     :rated(_) => run("${price(outcome)}".pad_start(7), palette.good)
     :wrecked(_) => run("wrecked", palette.danger)
   }
