@@ -118,6 +118,16 @@ test "the count stops once its load is the rating, and the lean shows where it's
   expect game.screen().contains("· · · · ● · ○   lean: forward 1")
 }
 
+test "once a chair is being sold, the gauges no longer offer to press on or to stop" {
+  var game = Game(9)
+  game.skip("{keys_to_lean(3)}{up}", 100)
+  game.skip(" ", 80)
+  game.play("\r", 5)
+  rows = game.screen().lines()
+  expect rows[22].trim() == "The ram is lifting, and the sale can't be undone."
+  expect rows[19].ends_with("↓ lifting")
+}
+
 test "a wreck is crossed off, and Enter is offered only once it works" {
   var game = Game(1)
   game.play(up, 0)
