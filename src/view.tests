@@ -128,6 +128,49 @@ test "once a chair is being sold, the gauges no longer offer to press on or to s
   expect rows[19].ends_with("↓ lifting")
 }
 
+// The screen invites a press just when the ram would obey, and Space stops it where the gauge says.
+fn Game.check_offers(edit self) {
+  rows = @screen().lines().map(row => "{row}")
+  var pressed = copy @app
+  pressed.obey(:drive(:press))
+  would_press = pressed.shift.trial.ram.drive is :press
+  expect rows[23].contains("↑ press") == would_press
+  expect would_press or not (rows[22].contains("Press on") or rows[22].contains("Raise the load"))
+
+  (_, some(promised)) = rows[19].cut_text("can stop at ") else {
+    expect @app.shift.trial.ram.speed <= 0
+    return
+  }
+
+  var held = copy @app.shift.trial
+  held.obey(:drive(:hold))
+  while held.outcome is none and held.ram.speed != 0 { held.tick() }
+  ran_out_of_time = @app.shift.trial.ram.drive is not :lift and held.ram.drive is :lift
+  if ran_out_of_time or held.outcome is some(:wrecked(_)) { return }
+  expect promised.to_int() == held.ram.load / 1000
+}
+
+test "the screen offers only what the ram will do" (
+  seed: u64,
+  moves: List<(Command, u8)>,
+  is_sold: Bool,
+) {
+  var game = Game(seed)
+  game.skip(up, 20)
+  game.skip(" ", 80)
+  for (command, ticks) in moves.first_items(6) {
+    game.app.obey(command)
+    game.skip("", Int(ticks) % 32)
+    if game.app.shift.stage is :testing { game.check_offers() }
+  }
+
+  if is_sold { game.skip("\r", 0) } else { game.skip("", game.app.shift.trial.ticks_left()) }
+  while game.app.shift.stage is :testing {
+    game.check_offers()
+    game.skip("", 3)
+  }
+}
+
 test "a wreck is crossed off, and Enter is offered only once it works" {
   var game = Game(1)
   game.play(up, 0)
