@@ -55,6 +55,9 @@ fn motion(ram: Ram) -> Str {
 fn show_load(ram: Ram, columns: Size) {
   cells = max(columns - 46, 0)
   stop = ram.resting_load()
+
+  // A ram that's being lifted still brakes at the top, but it can't be stopped on its way down.
+  can_stop = ram.speed > 0 or (ram.speed < 0 and ram.drive is not :lift)
   solid = whole_kg(ram.load) * cells / max_kg
   shaded = max(whole_kg(stop) * cells / max_kg - solid, 0)
   line([
@@ -63,7 +66,7 @@ fn show_load(ram: Ram, columns: Size) {
     run("█".repeat(solid) + "▒".repeat(shaded), palette.machine),
     run("·".repeat(cells - solid - shaded), palette.faint),
     run(" {motion(ram)}", palette.strong),
-    run(if ram.speed == 0 { "" } else { ", can stop at {whole_kg(stop)}" }),
+    run(if can_stop { ", can stop at {whole_kg(stop)}" } else { "" }),
   ])
 }
 
@@ -108,6 +111,8 @@ fn show_advice(trial: Trial) {
     line([run(" "), run(" Creak! ", palette.alarm), run(" The joint at the {name} is softening.")])
   } else if trial.ticks_left() == 0 {
     ui.label(" Time's up, and the ram is lifting.")
+  } else if trial.ram.drive is :lift {
+    ui.label(" The ram is lifting, and the sale can't be undone.")
   } else if trial.record.rating > 0 {
     ui.label(" Press on for more, or Enter sells it for ${trial.record.rating}.")
   } else {

@@ -47,10 +47,13 @@ fn show_machine(shift: Shift, columns: Size) {
     ui.label(if shift.can_move_on() { " Enter move on  Q quit" } else { "" }, style: palette.faint)
   } else {
     instruments.show_gauges(shift.trial, columns)
-    ui.label(
-      " ↑ press  Space hold  ↓ back off  ← → lean  Enter sell  P pause  Q quit",
-      style: palette.faint,
-    )
+    orders = if shift.trial.ram.drive is :lift {
+      ""
+    } else {
+      "↑ press  Space hold  ↓ back off  ← → lean  Enter sell  "
+    }
+
+    ui.label(" {orders}P pause  Q quit", style: palette.faint)
   }
 }
 
