@@ -60,6 +60,9 @@ pub fn Ram.tick(edit self) {
   claim @load <= old @load + 1600
   claim if 0 < @load < max_grams { @load == old @load + @speed }
 
+  // It does reach a top speed of 1600, so losing 80 a tick is far from stopping dead.
+  claim if @drive is :press and 0 < @load < max_grams { @speed == min(old @speed + 80, 1600) }
+
   // The load never rises by itself.
   claim if old @speed <= 0 and @drive is not :press { @load <= old @load and @speed <= 0 }
   claim @drive == old @drive

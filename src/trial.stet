@@ -59,6 +59,9 @@ pub type Trial {
   claim if @outcome is some(:rated(kg)) { kg == @record.rating and @ram.load == 0 }
   claim @outcome is some(:wrecked(_)) or every joint in @joints { not joint.is_broken() }
 
+  // No chair survives a softness of 1000, which makes the 40 of an overloaded tick a 25th.
+  claim @outcome is some(:wrecked(_)) or every joint in @joints { joint.softness < 1000 }
+
 pub fn Trial.new(take chair: Chair) -> Trial {
   claim identical(result.chair, chair) and result.outcome is none and result.readings.is_empty()
   claim result.ram.load == 0 and result.ram.lean == 0
