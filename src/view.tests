@@ -288,6 +288,14 @@ fn styled_screen(shift: Shift) -> List<List<tui.Run>> {
   session.render((edit provider) => with ui.View = edit provider { show_machine(shift, 80) }).runs()
 }
 
+test "the creak stands out, in the style of an alarm" {
+  var game = Game(1)
+  game.skip(up, 0)
+  while not game.app.shift.trial.is_soft() { game.app.tick() }
+  alarms = styled_screen(game.app.shift)[22].filter(run => run.style == palette.alarm)
+  expect alarms.map(run => "{run.text.trim()}") == ["Creak!"]
+}
+
 test "until a joint softens, the screen is the same whatever the flaw, even in its colors" (
   kind: Design,
   frame_seed: u64,
