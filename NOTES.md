@@ -3,6 +3,10 @@
 ## Open questions
 - The spec doesn't say whether a lean has to stay the same through the count. Here it doesn't: only the load counts.
 - The spec doesn't say whether a chair that breaks keeps the rating that it had earned. Here it doesn't: wreckage sells for nothing.
+- Should a shift be harder to lose by accident? Q, which is beside W and A, quits at once. A held Enter skips the report, which is the only place that shows the shift's number. Q could ask first, and the report could need another key.
+- Should the ram hold only whole kilograms? Here it stops anywhere and the gauge rounds down, so a chair whose limit is 84 kg can break while the gauge reads 84. The gauge and the verdict could show tenths instead.
+- Should the ram slow down before the ends of its travel? Here it stops dead at 0 and 300 kg, which is the one exception to rule 4.
+- Should a terminal under 80 by 24 pause the game? Here it plays on with what fits, and a very small one has no graph.
 
 ## Rules that must always hold
 1. No chair breaks without warning. The joint that breaks has been marked as soft for at least a second, and the graph has left its dotted line.
