@@ -118,6 +118,27 @@ test "the count stops once its load is the rating, and the lean shows where it's
   expect game.screen().contains("· · · · ● · ○   lean: forward 1")
 }
 
+test "a chair that's stopped at its limit creaks, holds and sells for it" {
+  var game = Game(1)
+  game.play(up, 53)
+  expect game.screen().contains("can stop at 84")
+  game.play(" ", 20 + 200)
+  expect not game.screen().contains("gave way")
+  expect game.screen().contains("Load    84 kg") and game.screen().contains("= holding")
+  expect game.screen().contains("Creak!  The joint at the front leg is softening.")
+  game.play("\r", 40)
+  expect game.screen().contains("Rated 84 kg, and sold for $84")
+  expect game.screen().contains("back  135  112  96 [84] 74  67  61  forward")
+}
+
+test "a chair that's stopped a tick later gives way, above its limit" {
+  var game = Game(1)
+  game.play(up, 54)
+  expect game.screen().contains("can stop at 86")
+  game.play(" ", 20 + 200)
+  expect game.screen().contains("The front leg gave way at 86 kg")
+}
+
 test "once a chair is being sold, the gauges no longer offer to press on or to stop" {
   var game = Game(9)
   game.skip("{keys_to_lean(3)}{up}", 100)
