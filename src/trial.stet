@@ -156,6 +156,11 @@ pub fn Trial.tick(edit self) {
     @chair.stress(at, @ram.lean, @ram.load) > joint.full_strength
   }
 
+  // So it never breaks while the gauge, which rounds down, reads its limit at this lean or less.
+  claim if old @outcome is none and @outcome is some(:wrecked(_)) {
+    @ram.load / 1000 > @chair.limit_kg(@ram.lean)
+  }
+
   // And no overload goes unpunished, or the ratings would mean nothing.
   claim if old @outcome is none and @outcome is not some(:wrecked(_)) {
     every at, before in old @joints {

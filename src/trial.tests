@@ -32,7 +32,26 @@ fn Trial.load_to(edit self, kg: Int) {
   @obey(:drive(:hold))
 }
 
-test "a chair holds just under its limit, and breaks just over it" (
+test "a chair holds at its limit, and breaks a kilogram over it" (
+  kind: Design,
+  seed: u64,
+  lean: Lean,
+) {
+  var trial = trial_from(kind, seed)
+  limit = trial.chair.limit_kg(lean)
+  trial.lean_to(lean)
+  trial.load_to(limit)
+  trial.wait(60)
+  expect trial.outcome is none and trial.record.rating == limit
+
+  if limit < ram.max_kg {
+    trial.load_to(limit + 1)
+    trial.wait(60)
+    expect trial.outcome is some(:wrecked(_)) and trial.record.rating <= limit
+  }
+}
+
+test "wherever the ram stops, a chair breaks just if the gauge is over its limit" (
   kind: Design,
   seed: u64,
   lean: Lean,
@@ -41,15 +60,17 @@ test "a chair holds just under its limit, and breaks just over it" (
   limit = trial.chair.limit_kg(lean)
   trial.lean_to(lean)
 
-  // This stops a kilogram short, since the ram comes to rest somewhere within a kilogram.
-  trial.load_to(limit - 1)
-  trial.wait(60)
-  expect trial.outcome is none and trial.record.rating == limit - 1
-
-  if limit < ram.max_kg {
-    trial.load_to(limit + 1)
-    trial.wait(60)
-    expect trial.outcome is some(:wrecked(_)) and trial.record.rating <= limit
+  // Each tick at full speed adds 1.6 kg, so these stops fall on both sides of the limit.
+  trial.obey(:drive(:press))
+  while trial.ram.resting_load() < (limit - 2) * 1000 { trial.tick() }
+  trial.wait(each(0..4))
+  gauge = trial.ram.resting_load() / 1000
+  trial.obey(:drive(:hold))
+  trial.wait(200)
+  if gauge <= limit {
+    expect trial.outcome is none and trial.record.rating == gauge
+  } else {
+    expect trial.outcome is some(:wrecked(_)) and trial.ram.load / 1000 > limit
   }
 }
 
