@@ -4,7 +4,6 @@
 - The spec doesn't say whether a lean has to stay the same through the count. Here it doesn't: only the load counts.
 - The spec doesn't say whether a chair that breaks keeps the rating that it had earned. Here it doesn't: wreckage sells for nothing.
 - Should a shift be harder to lose by accident? Q, which is beside W and A, quits at once. A held Enter skips the report, which is the only place that shows the shift's number. Q could ask first, and the report could need another key.
-- Should the ram hold only whole kilograms? Here it stops anywhere and the gauge rounds down, so a chair whose limit is 84 kg can break while the gauge reads 84. The gauge and the verdict could show tenths instead.
 - Should the ram slow down before the ends of its travel? Here it stops dead at 0 and 300 kg, which is the one exception to rule 4.
 - Should a terminal under 80 by 24 pause the game? Here it plays on with what fits, and a very small one has no graph.
 
@@ -15,9 +14,11 @@
 4. The ram can't stop dead. It takes time to reverse, even when I sell the chair or run out of time.
 5. Every chair leaves exactly once, sold for its rating or wrecked for nothing.
 6. The weak joint is hidden until it softens, and I'm always shown it when the chair leaves.
+7. No chair breaks while the gauge reads its limit for that lean, or less. Held at a higher reading, it breaks.
 
 ## Other rules
 - The ram's load goes up to 300 kg. A chair that could hold more has its limit shown as 300+.
+- The ram stops anywhere, and the gauge rounds down. A joint softens and breaks by what the gauge reads, though the frame bends under every gram.
 - A load that's rising still earns a rating, which is the lowest load of the last three seconds.
 - Selling can't be undone, and a chair can still break while the ram reverses. Before there's a rating, Enter only backs off.
 - When the time runs out, the ram lifts as it does for a sale. A chair with no rating leaves unsold, rated 0.

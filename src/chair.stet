@@ -4,7 +4,7 @@ import random { Rng }
 import ./design { Design, between, sitter_forces }
 import ./frame { Frame, Shape }
 import ./joint { Onset, Softness, breaking_softness, full_strength }
-import ./ram { Grams, Lean, grams_per_kg, max_kg, max_lean }
+import ./ram { Grams, Lean, grams_per_kg, max_kg, max_lean, whole_kg }
 
 // How a joint fails. `extra_give` is how much it has added to the chair's give when it breaks.
 pub table Condition | title: Str      | onset: Onset | extra_give: F64 {
@@ -92,8 +92,11 @@ pub fn Chair.condition(self, at: Size) -> Condition {
 
 pub fn kilograms(load: Grams) -> F64 { F64(load) / F64(grams_per_kg) }
 
+// A joint feels only the whole kilograms that the gauge reads, since its limit is in those too.
 pub fn Chair.stress(self, at: Size, lean: Lean, load: Grams) -> Size {
-  torque = @responses[lean + max_lean].torques[at].abs() * kilograms(load)
+  claim if load < 1000 { result == 0 }
+
+  torque = @responses[lean + max_lean].torques[at].abs() * F64(whole_kg(load))
   (F64(full_strength) * torque / @strengths[at]).to_int() else panic("a joint has some strength")
 }
 
@@ -114,6 +117,14 @@ pub fn Chair.limit_kg(self, lean: Lean) -> Size {
   }
 
   max_kg
+}
+
+// No load that the gauge reads as the limit, or less, overstresses a joint.
+pub proof fn holds_its_limit(chair: Chair, at: Size, lean: Lean, load: Grams) {
+  require at < chair.joint_count()
+  claim if load / 1000 <= chair.limit_kg(lean) { chair.stress(at, lean, load) <= 1_000_000 }
+
+  prove chair.stress(at, lean, load) == chair.stress(at, lean, load / 1000 * 1000)
 }
 
 // Returns the lean at which the chair holds most. Of several, it's the most upright.

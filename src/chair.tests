@@ -74,7 +74,7 @@ test "a chair's bending says nothing of its flaw while its joints are firm" (
   expect other.give(lean, load, firm) == chair.give(lean, load, firm)
 }
 
-test "a joint's stress is the torque that the whole load puts on it, over its strength" (
+test "a joint's stress is the torque that the gauge's load puts on it, over its strength" (
   kind: Design,
   seed: u64,
   lean: Lean,
@@ -82,7 +82,7 @@ test "a joint's stress is the torque that the whole load puts on it, over its st
 ) {
   chair = chair_from(kind, seed)
   forces = sitter_forces(lean).map(force => {
-    frame.Force { ..force, push: force.push.times(F64(load) / 1000.0) }
+    frame.Force { ..force, push: force.push.times(F64(load / 1000)) }
   })
 
   bent = chair.frame.bent_by(forces)

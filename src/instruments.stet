@@ -2,7 +2,7 @@
 import extra/term_ui as ui
 import extra/tui { Run }
 import ./palette
-import ./ram { Grams, Lean, Ram, grams_per_kg, max_kg, max_lean, ticks_per_second }
+import ./ram { Lean, Ram, max_kg, max_lean, ticks_per_second, whole_kg }
 import ./rating { count_ticks }
 import ./shift { Shift }
 import ./trial { Trial }
@@ -17,8 +17,6 @@ pub fn line(take runs: List<Run>) { ui.styled_text(runs, wraps: false) }
 pub fn lean_name(lean: Lean) -> Text {
   if lean > 0 { "forward {lean}" } else if lean < 0 { "back {-lean}" } else { "upright" }
 }
-
-fn whole_kg(load: Grams) -> Int { load / grams_per_kg }
 
 // Has a mark for each chair of the shift: unsold, sold, wrecked, at the machine or still to come.
 fn belt_marks(shift: Shift) -> List<Run> {

@@ -23,6 +23,9 @@ const ticks_per_notch = 4
 
 pub type Grams = Int where 0 <= it <= max_grams
 
+// Returns what the gauge reads at this load.
+pub fn whole_kg(load: Grams) -> Int { load / grams_per_kg }
+
 // In notches from upright. Forward is positive.
 pub type Lean = Int where -max_lean <= it <= max_lean
 

@@ -186,6 +186,7 @@ pub fn Trial.tick(edit self) {
   @ram.tick()
   broken = bear_load(edit @joints, @chair, @ram)
   if broken is some(at) {
+    proof chair.holds_its_limit(@chair, at, @ram.lean, @ram.load)
     @outcome = :wrecked(at)
   } else {
     @record.add(@ram.load)

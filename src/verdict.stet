@@ -4,7 +4,7 @@ import extra/tui { Run }
 import ./chair { Chair }
 import ./instruments { lean_name, line, run }
 import ./palette
-import ./ram { grams_per_kg, max_kg, max_lean }
+import ./ram { max_kg, max_lean, whole_kg }
 import ./shift { price }
 import ./trial { Outcome, Trial }
 
@@ -27,7 +27,7 @@ fn headline(trial: Trial, outcome: Outcome) -> List<Run> {
     :wrecked(at) => [
       run(" WRECKED ", palette.alarm),
       run(" The {trial.chair.frame.junctions[at].name} gave way"),
-      run(" at {trial.ram.load / grams_per_kg} kg (lean: {lean_name(trial.ram.lean)})."),
+      run(" at {whole_kg(trial.ram.load)} kg (lean: {lean_name(trial.ram.lean)})."),
     ]
   }
 }
