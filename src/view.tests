@@ -55,6 +55,35 @@ test "P pauses and Q quits, in either case" {
   expect game.session.has_quit()
 }
 
+const question = "Quit, and give up this shift?"
+
+test "Q asks first, and Enter goes back to the chair without selling it" {
+  var game = Game(1)
+  game.play(up, 20)
+  game.play(" ", 80)
+  (shift_before, screen_before) = (copy game.app.shift, game.screen())
+  expect screen_before.contains("= holding") and screen_before.contains("sells it for $32")
+
+  game.play("qqw", 100)
+  expect not game.session.has_quit() and game.screen().contains(question)
+  game.play("\r", 0)
+  expect game.app.shift == shift_before and game.screen() == screen_before
+  game.play("qy", 0)
+  expect game.session.has_quit()
+}
+
+test "Q quits at once from the opening instructions, but asks during a pause" {
+  var opening = Game { app: App(1), session: ui.Session.new((80, 24)) }
+  opening.play("q", 0)
+  expect opening.session.has_quit()
+
+  var game = Game { app: App(1), session: ui.Session.new((80, 24)) }
+  game.play("y\rypy", 0)
+  expect not game.session.has_quit() and game.screen().contains("hidden weak joint")
+  game.play("q", 0)
+  expect not game.session.has_quit() and game.screen().contains(question)
+}
+
 // Counts the marks on the picture, and lets a tick pass, until the trial ends.
 fn Game.marks_in_each_tick(edit self) -> List<Int> {
   var marks = List<Int>()
