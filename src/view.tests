@@ -495,6 +495,110 @@ test "the best takings are those of all the earlier shifts" {
   }
 }
 
+// A model of the pages, from the rules alone. `sign` is some text that the page shows.
+table Page        | sign: Str {
+  opening         | "hidden weak joint"
+  machine         | "Load  "
+  pause           | "hidden weak joint"
+  asking          | question
+  report          | "End of shift"
+  pause_on_report | "hidden weak joint"
+  ended           | ""
+}
+
+fn Page.after(self, key: Str) -> Page {
+  match (self, key.lower_ascii()[..]) {
+    (:opening | :report | :pause_on_report, "q") | (:asking, "y") => :ended
+    (:machine | :pause, "q") => :asking
+    (:opening | :pause | :asking, "p" | "\r") => :machine
+    (:machine, "p") => :pause
+    (:report, "p") => :pause_on_report
+    (:pause_on_report, "p" | "\r") => :report
+    (:report, "\r") => :machine
+    else => self
+  }
+}
+
+// A game, and the page that the model says it's on.
+type Tour { game: Game, page: Page }
+
+// Starts at the opening instructions, or else at this stage of a shift.
+fn Tour.new(stage: shift.Stage?) -> Tour {
+  var game = Game { app: App(1), session: ui.Session.new((80, 24)) }
+  goal = stage else return Tour { game, page: :opening }
+  game.skip("\r", 0)
+  while game.app.shift.stage != goal {
+    if game.app.shift.can_move_on() { game.skip("\r", 0) } else { game.app.tick() }
+  }
+
+  Tour { game, page: if goal is :over { :report } else { :machine } }
+}
+
+fn Tour.check_page(edit self) {
+  expect @game.session.has_quit() == (@page is :ended)
+  screen = @game.screen()
+  is_verdict = @page is :machine and @game.app.shift.trial.outcome is not none
+  expect screen.contains(if is_verdict { "Its weakness was" } else { @page.sign })
+  expect @page is :ended or screen.contains(question) == (@page is :asking)
+}
+
+// Only a key that's pressed at the machine, and stays there, does anything to a shift.
+fn Tour.press(edit self, key: Str) {
+  (from, before) = (@page, copy @game.app.shift)
+  @page = from.after(key)
+  @game.play(key, 0)
+  @check_page()
+  if from is :machine | :report and @page is :machine { return }
+  expect @game.app.shift == before
+}
+
+// Time passes just while the machine is shown.
+fn Tour.wait(edit self) {
+  var expected = copy @game.app.shift
+  if @page is :machine { expected.tick() }
+  @game.play("", 1)
+  expect @game.app.shift == expected
+  if expected.stage is :over and @page is :machine { @page = :report }
+  @check_page()
+}
+
+test "every key does what the model says, on every page" {
+  (stage, keys) = each(
+    (none, ""),
+    (some(shift.Stage.testing), ""),
+    (some(shift.Stage.testing), "p"),
+    (some(shift.Stage.testing), "q"),
+    (some(shift.Stage.over), ""),
+    (some(shift.Stage.over), "p"),
+  )
+
+  var start = Tour(stage)
+  for key in keys.chars { start.press("{key}") }
+  printable = List.filled_by(95, at => "{Char(u8(32 + at))}")
+  for key in printable + [up, down, left, right, "\r", "\t", "\x1b", "\x04", "\x11", "\x1by"] {
+    game = Game { app: start.game.app, session: ui.Session.new((80, 24)) }
+    var tour = Tour { ..start, game }
+    tour.press(key)
+  }
+}
+
+type Step = enter | p | q | y | w | wait
+
+test "any run of keys follows the model, from any stage of a shift" (
+  stage: shift.Stage?,
+  steps: List<Step>,
+) {
+  var tour = Tour(stage)
+  for step in steps.first_items(24) {
+    if tour.page is :ended { return }
+    match step {
+      :wait => tour.wait()
+      :enter => tour.press("\r")
+      else => tour.press(step.name)
+    }
+  }
+}
+
 test "any keys can be played on a screen of any size" (
   seed: u64,
   columns: u8,
