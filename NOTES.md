@@ -3,7 +3,7 @@
 ## Open questions
 - The spec doesn't say whether a lean has to stay the same through the count. Here it doesn't: only the load counts.
 - The spec doesn't say whether a chair that breaks keeps the rating that it had earned. Here it doesn't: wreckage sells for nothing.
-- Should a shift be harder to lose by accident? Q, which is beside W and A, quits at once. A held Enter skips the report, which is the only place that shows the shift's number. Q could ask first, and the report could need another key.
+- Should the report be harder to skip? A held Enter skips it, and it's the only place that shows the shift's number.
 - Should the ram slow down before the ends of its travel? Here it stops dead at 0 and 300 kg, which is the one exception to rule 4.
 - Should a terminal under 80 by 24 pause the game? Here it plays on with what fits, and a very small one has no graph.
 
@@ -15,6 +15,7 @@
 5. Every chair leaves exactly once, sold for its rating or wrecked for nothing.
 6. The weak joint is hidden until it softens, and I'm always shown it when the chair leaves.
 7. No chair breaks while the gauge reads its limit for that lean, or less. Held at a higher reading, it breaks.
+8. In the middle of a shift, no key but Ctrl-C quits without asking me.
 
 ## Other rules
 - The ram's load goes up to 300 kg. A chair that could hold more has its limit shown as 300+.
@@ -32,4 +33,6 @@
 - A chair can bend out of the picture. A soft joint that goes with it is marked at the nearest edge.
 - The picture shows a joint slipping by half a radian at most, though the graph counts all of its give.
 - Enter doesn't dismiss a verdict in its first second.
+- Enter or P at the question about quitting goes back to play, even if the game was paused before Q. Other keys but Y do nothing there.
+- P shows the instructions from the report too. The shift is over by then, so Q there quits at once.
 - Every design comes up once in a shift before any comes up again. The next shift has the next number, and nothing is saved between runs.

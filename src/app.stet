@@ -2,28 +2,44 @@
 import ./shift { Shift }
 import ./trial { Command }
 
+// The instructions are shown at the opening and during a pause. `asking` is a pause in which the
+// player is asked whether to quit.
+pub type Mode = opening | playing | paused | asking
+
 pub type App {
   pub readonly seed: u64,
   pub readonly shift: Shift,
-  // The instructions are shown during a pause, so the game begins with one.
-  pub readonly is_paused: Bool = true,
+  pub readonly mode: Mode = :opening,
   // The highest takings of the shifts before this one.
   pub readonly earlier_best: Int? = none,
 }
   claim @shift.chairs.size == 8
 
+  // Nothing has been played at the opening, so there's nothing to lose by quitting there.
+  claim if @mode is :opening {
+    @shift.position == 0 and @shift.stage is :arriving and @shift.stage_ticks == 0
+  }
+
 pub fn App.new(seed: u64) -> App { App { seed, shift: Shift(seed) } }
 
-pub fn App.is_running(self) -> Bool { not @is_paused and @shift.stage is not :over }
+pub fn App.is_running(self) -> Bool { @mode is :playing and @shift.stage is not :over }
+
+pub fn App.is_mid_shift(self) -> Bool { @mode is not :opening and @shift.stage is not :over }
 
 pub fn App.toggle_pause(edit self) {
   claim identical(@shift, old @shift)
 
-  @is_paused = not @is_paused
+  @mode = if @mode is :playing { :paused } else { :playing }
+}
+
+pub fn App.ask_to_quit(edit self) {
+  claim identical(@shift, old @shift)
+
+  @mode = :asking
 }
 
 pub fn App.tick(edit self) {
-  claim if old @is_paused or old @shift.stage is :over {
+  claim if old @mode is not :playing or old @shift.stage is :over {
     identical(self, old self)
   } else {
     @shift.is_next_tick(old @shift)
@@ -34,7 +50,7 @@ pub fn App.tick(edit self) {
 
 pub fn App.obey(edit self, command: Command) {
   claim @shift.is_same_tick(old @shift)
-  claim if old @is_paused { identical(self, old self) }
+  claim if old @mode is not :playing { identical(self, old self) }
 
   if @is_running() { @shift.obey(command) }
 }
@@ -49,7 +65,10 @@ fn App.start_next_shift(edit self) {
 pub fn App.confirm(edit self) {
   claim old @shift.stage is :over or @shift.is_same_tick(old @shift)
 
-  if @is_paused { return @toggle_pause() }
+  // Going back to play doesn't also sell the chair or dismiss its verdict.
+  claim if old @mode is not :playing { identical(@shift, old @shift) }
+
+  if @mode is not :playing { return @toggle_pause() }
   match @shift.stage {
     :testing => @shift.obey(:drive(:lift))
     :verdict => @shift.move_on()

@@ -13,18 +13,18 @@ with Env = FakeEnv.new(),
   Stdout, Console = FakeStdout.new(),
   Terminal = FakeTerminal.new()
 
-test "q quits, and the terminal is put back" {
+test "q and then y quit, and the terminal is put back" {
   // If the q were lost, the program would rightly keep running.
   run_as_written()
   Stdin.after(1s, "\rw")
-  Stdin.after(2s, "q")
+  Stdin.after(2s, "qy")
   expect main() == 0 and Terminal.mode is :normal
   expect Stdout.out.contains("Takings")
 }
 
-test "Ctrl-C isn't a success" {
+test "Ctrl-C quits without asking, and isn't a success" {
   run_as_written()
-  Stdin.after(1s, "\x03")
+  Stdin.after(1s, each("", "\r", "\rp", "\rq") + "\x03")
   expect main() == 130
 }
 
@@ -47,7 +47,7 @@ type Film { screens: List<(Duration, Text)> = [] }
 fn Film.new(seed: Str, length: Duration) -> Film {
   run_as_written()  // If a key were lost or late, the times would rightly differ.
   Env.arguments = ["--seed", seed]
-  Stdin.after(length, "q")
+  Stdin.after(length, "qy")
   (exit_code, film) = tasks.all(() => main(), () => watch_terminal(length))
   expect exit_code == 0
   film
@@ -107,7 +107,7 @@ test "without --seed, the shifts differ" {
   var titles = Set<Text>()
   for _ in 0..8 {
     Stdin.after(1s, "\r")
-    Stdin.after(2s, "q")
+    Stdin.after(2s, "qy")
     start = Stdout.out.size
     expect main() == 0
     output = Stdout.out

@@ -1,4 +1,4 @@
-// The screens of text: the instructions, and the report at the end of a shift.
+// The screens of text: the instructions, the question before quitting, and the report on a shift.
 import extra/term_ui as ui
 import ./app { App }
 import ./chair { Chair }
@@ -36,6 +36,15 @@ pub fn show_instructions() {
     ui.label("The ram is heavy: at full speed, it adds 15 kg before it can stop.")
     ui.label("")
     ui.label("Enter play  P pause  Q quit", style: palette.strong, align: :center)
+  })
+}
+
+pub fn show_question() {
+  page("Paused", () => {
+    ui.label("")
+    ui.label("Quit, and give up this shift?", align: :center)
+    ui.label("")
+    ui.label("Y quit  Enter or P play on", style: palette.strong, align: :center)
   })
 }
 

@@ -23,9 +23,17 @@ fn command_for(key: tui.Key) -> Command? {
   }
 }
 
+fn is_letter_pressed(letter: Char) -> Bool {
+  ui.is_pressed(:char(letter)) or ui.is_pressed(:char(letter.upper_ascii()))
+}
+
 fn handle_keys(edit app: App) {
-  if ui.is_pressed(:char('q')) or ui.is_pressed(:char('Q')) { ui.quit() }
-  if ui.is_pressed(:char('p')) or ui.is_pressed(:char('P')) { app.toggle_pause() }
+  if app.mode is :asking and is_letter_pressed('y') { ui.quit() }
+  if is_letter_pressed('q') {
+    if app.is_mid_shift() { app.ask_to_quit() } else { ui.quit() }
+  }
+
+  if is_letter_pressed('p') { app.toggle_pause() }
   if ui.is_pressed(:enter) { app.confirm() }
   ui.on_event(event => {
     :key(key, :plain) = event else return false
@@ -63,14 +71,18 @@ pub fn show(edit app: App) {
   claim before App.tick(_) { ui.every(_, 50ms) returned true }
   claim App.tick.calls.size <= 1
 
+  // In the middle of a shift, it quits only if the question was already up.
+  claim before ui.quit() {
+    old app.mode is :opening | :asking or old app.shift.stage is :over
+  }
+
   handle_keys(edit app)
   if app.is_running() and ui.every("tick", tick_length) { app.tick() }
 
-  if app.is_paused {
-    pages.show_instructions()
-  } else if app.shift.stage is :over {
-    pages.show_report(app)
-  } else {
-    ui.with_size((columns, _) => show_machine(app.shift, columns))
+  match app.mode {
+    :opening | :paused => pages.show_instructions()
+    :asking => pages.show_question()
+    :playing if app.shift.stage is :over => pages.show_report(app)
+    :playing => ui.with_size((columns, _) => show_machine(app.shift, columns))
   }
 }

@@ -46,11 +46,11 @@ test "the arrows and WASD drive the ram" {
   expect game.app.shift.trial.ram.load == 0 and game.app.shift.trial.ram.lean == -1
 }
 
-test "P pauses and Q quits, in either case" {
-  (pause, quit) = each(("p", "q"), ("P", "Q"))
+test "P pauses, and Q and then Y quit, in either case" {
+  (pause, quit) = each(("p", "qy"), ("P", "QY"))
   var game = Game(1)
   game.play(pause, 0)
-  expect game.app.is_paused and not game.session.has_quit()
+  expect game.app.mode is :paused and not game.session.has_quit()
   game.play(quit, 0)
   expect game.session.has_quit()
 }

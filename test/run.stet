@@ -33,6 +33,8 @@ fn main() {
   wait_for(terminal, edit screen, "Creak!")
   wait_for(terminal, edit screen, "WRECKED")
   terminal.add("q".bytes)
+  wait_for(terminal, edit screen, "give up this shift?")
+  terminal.add("y".bytes)
 
   // Read to the end, since it can't end while the terminal's buffer is full.
   while tasks.limit_waits(10s, () => terminal.next()) is not none {}
