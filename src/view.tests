@@ -443,6 +443,23 @@ fn Game.follow(edit self, plan: Plan) {
 
 fn Game.move_on(edit self) { @skip("\r", 2 * shift.belt_ticks) }
 
+test "a held Enter doesn't skip the report, and N does nothing during a trial" {
+  var game = Game(1)
+  for _ in 0..7 {
+    game.follow(:sell)
+    game.move_on()
+  }
+
+  before = copy game.app
+  game.play("nN", 0)
+  expect game.app == before
+
+  game.follow(:sell)
+  for _ in 0..60 { game.play("\r\r", 1) }
+  expect game.screen().contains("End of shift 1 ") and game.screen().contains("N next shift")
+  expect not game.screen().contains("Enter")
+}
+
 test "the verdict and the header say what became of each chair" (seed: u64, plans: [Plan; 8]) {
   var game = Game(seed)
   for at, plan in plans {
