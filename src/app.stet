@@ -63,7 +63,7 @@ fn App.start_next_shift(edit self) {
 
 // Does what Enter does, which is to go on to whatever comes next.
 pub fn App.confirm(edit self) {
-  claim old @shift.stage is :over or @shift.is_same_tick(old @shift)
+  claim @shift.is_same_tick(old @shift)
 
   // Going back to play doesn't also sell the chair or dismiss its verdict.
   claim if old @mode is not :playing { identical(@shift, old @shift) }

@@ -531,7 +531,7 @@ fn Page.after(self, key: Str) -> Page {
     (:machine, "p") => :pause
     (:report, "p") => :pause_on_report
     (:pause_on_report, "p" | "\r") => :report
-    (:report, "\r") => :machine
+    (:report, "n") => :machine
     else => self
   }
 }
@@ -599,7 +599,20 @@ test "every key does what the model says, on every page" {
   }
 }
 
-type Step = enter | p | q | y | w | wait
+test "no key that's held from the last verdict gets past the report" {
+  var game = Game(1)
+  game.follow(:ignore)
+  while game.app.shift.position < 7 {
+    game.move_on()
+    game.follow(:ignore)
+  }
+
+  key = each(up, down, left, right, " ", "\r", "w", "a", "s", "d", "p", "q", "y", "n")
+  for _ in 0..2 * shift.belt_ticks { game.play(key, 1) }
+  expect game.app.seed == 1 and game.app.shift.outcomes.size == 8
+}
+
+type Step = enter | p | q | y | n | w | wait
 
 test "any run of keys follows the model, from any stage of a shift" (
   stage: shift.Stage?,
