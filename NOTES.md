@@ -3,7 +3,6 @@
 ## Open questions
 - The spec doesn't say whether a lean has to stay the same through the count. Here it doesn't: only the load counts.
 - The spec doesn't say whether a chair that breaks keeps the rating that it had earned. Here it doesn't: wreckage sells for nothing.
-- Should the report be harder to skip? A held Enter skips it, and it's the only place that shows the shift's number.
 - Should the ram slow down before the ends of its travel? Here it stops dead at 0 and 300 kg, which is the one exception to rule 4.
 - Should a terminal under 80 by 24 pause the game? Here it plays on with what fits, and a very small one has no graph.
 

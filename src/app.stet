@@ -24,6 +24,8 @@ pub fn App.new(seed: u64) -> App { App { seed, shift: Shift(seed) } }
 
 pub fn App.is_running(self) -> Bool { @mode is :playing and @shift.stage is not :over }
 
+pub fn App.shows_report(self) -> Bool { @mode is :playing and @shift.stage is :over }
+
 pub fn App.is_mid_shift(self) -> Bool { @mode is not :opening and @shift.stage is not :over }
 
 pub fn App.toggle_pause(edit self) {
@@ -55,13 +57,18 @@ pub fn App.obey(edit self, command: Command) {
   if @is_running() { @shift.obey(command) }
 }
 
-fn App.start_next_shift(edit self) {
+pub fn App.start_next_shift(edit self) {
+  // Only the report leads to the next shift.
+  claim if old @mode is not :playing or old @shift.stage is not :over { identical(self, old self) }
+
+  if not @shows_report() { return }
   @earlier_best = max(@earlier_best else 0, @shift.takings())
   @seed = @seed +% 1
   @shift = Shift(@seed)
 }
 
-// Does what Enter does, which is to go on to whatever comes next.
+// Does what Enter does, which is to go on to whatever comes next. It stops at the report, since the
+// key may still be held from the last verdict.
 pub fn App.confirm(edit self) {
   claim @shift.is_same_tick(old @shift)
 
@@ -72,7 +79,6 @@ pub fn App.confirm(edit self) {
   match @shift.stage {
     :testing => @shift.obey(:drive(:lift))
     :verdict => @shift.move_on()
-    :over => @start_next_shift()
-    :arriving | :leaving => {}
+    :arriving | :leaving | :over => {}
   }
 }

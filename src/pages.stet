@@ -96,6 +96,6 @@ pub fn show_report(app: App) {
     }
 
     ui.label("")
-    ui.label("Enter next shift  Q quit", style: palette.strong, align: :center)
+    ui.label("N next shift  Q quit", style: palette.strong, align: :center)
   })
 }

@@ -34,6 +34,7 @@ fn handle_keys(edit app: App) {
   }
 
   if is_letter_pressed('p') { app.toggle_pause() }
+  if is_letter_pressed('n') { app.start_next_shift() }
   if ui.is_pressed(:enter) { app.confirm() }
   ui.on_event(event => {
     :key(key, :plain) = event else return false
@@ -82,7 +83,7 @@ pub fn show(edit app: App) {
   match app.mode {
     :opening | :paused => pages.show_instructions()
     :asking => pages.show_question()
-    :playing if app.shift.stage is :over => pages.show_report(app)
+    :playing if app.shows_report() => pages.show_report(app)
     :playing => ui.with_size((columns, _) => show_machine(app.shift, columns))
   }
 }

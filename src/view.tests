@@ -411,7 +411,7 @@ fn Game.finish_shift(edit self) {
   }
 }
 
-test "a shift ends with a report, and Enter starts the next" {
+test "a shift ends with a report, and N starts the next" {
   var game = Game(7)
   game.finish_shift()
   expect game.screen().contains("End of shift 7") and game.screen().contains("Takings $256")
@@ -419,7 +419,7 @@ test "a shift ends with a report, and Enter starts the next" {
   report = game.screen()
   expect game.app.shift.chairs.all(made => report.contains(true_weakness(made)))
 
-  game.play("\r", shift.belt_ticks)
+  game.play("n", shift.belt_ticks)
   expect game.screen().contains("Chair 1 of 8") and game.screen().contains("Takings $0")
   game.finish_shift()
   expect game.screen().contains("End of shift 8") and game.screen().contains("Your best is $256.")
@@ -508,7 +508,7 @@ test "the best takings are those of all the earlier shifts" {
     }
 
     expect game.screen().contains(remark) and game.screen().contains("best") == (sales != 2)
-    game.skip("\r", shift.belt_ticks)
+    game.skip("N", shift.belt_ticks)
   }
 }
 
@@ -635,7 +635,7 @@ test "any keys can be played on a screen of any size" (
   rows: u8,
   moves: List<(u8, u8)>,
 ) {
-  keys = [up, up, " ", down, left, right, "\r", "p", "x"]
+  keys = [up, up, " ", down, left, right, "\r", "p", "n", "x"]
   var game = Game { app: App(seed), session: ui.Session.new((Int(columns), Int(rows) % 64)) }
   game.play("\r", 0)
   for (key, ticks) in moves.first_items(24) {
