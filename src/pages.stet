@@ -19,8 +19,8 @@ fn show_key(keys: Str, meaning: Str) {
   line([run("  {keys.pad_end(14)}", palette.machine), run(meaning)])
 }
 
-pub fn show_instructions() {
-  page("The Chair Testing Machine", () => {
+pub fn show_instructions(seed: u64) {
+  page("The Chair Testing Machine: shift {seed}", () => {
     ui.label("")
     ui.label("Every chair on the belt has a hidden weak joint. It sells for the most")
     ui.label("weight that it holds for {count_seconds} seconds, and wreckage sells for nothing.")

@@ -81,7 +81,7 @@ pub fn show(edit app: App) {
   if app.is_running() and ui.every("tick", tick_length) { app.tick() }
 
   match app.mode {
-    :opening | :paused => pages.show_instructions()
+    :opening | :paused => pages.show_instructions(app.seed)
     :asking => pages.show_question()
     :playing if app.shows_report() => pages.show_report(app)
     :playing => ui.with_size((columns, _) => show_machine(app.shift, columns))

@@ -411,6 +411,17 @@ fn Game.finish_shift(edit self) {
   }
 }
 
+test "the instructions name the shift, at the opening and during a pause" {
+  seed = each(1, u64.max_value())
+  var game = Game { app: App(seed), session: ui.Session.new((80, 24)) }
+  expect game.screen().contains("shift {seed} ")
+  game.skip("\r", shift.belt_ticks)
+  game.finish_shift()
+  game.play("np", 0)
+  expect game.screen().contains("hidden weak joint")
+    and game.screen().contains("shift {seed +% 1} ")
+}
+
 test "a shift ends with a report, and N starts the next" {
   var game = Game(7)
   game.finish_shift()
