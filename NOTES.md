@@ -15,6 +15,7 @@
 6. The weak joint is hidden until it softens, and I'm always shown it when the chair leaves.
 7. No chair breaks while the gauge reads its limit for that lean, or less. Held at a higher reading, it breaks.
 8. In the middle of a shift, no key but Ctrl-C quits without asking me.
+9. A shift's number always gives the same chairs, however it's reached.
 
 ## Other rules
 - The ram's load goes up to 300 kg. A chair that could hold more has its limit shown as 300+.

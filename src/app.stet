@@ -15,6 +15,9 @@ pub type App {
 }
   claim @shift.chairs.size == 8
 
+  // A shift's number always gives the same chairs, however it's reached.
+  claim identical(@shift.chairs, Shift(@seed).chairs)
+
   // Nothing has been played at the opening, so there's nothing to lose by quitting there.
   claim if @mode is :opening {
     @shift.position == 0 and @shift.stage is :arriving and @shift.stage_ticks == 0
@@ -58,8 +61,12 @@ pub fn App.obey(edit self, command: Command) {
 }
 
 pub fn App.start_next_shift(edit self) {
-  // Only the report leads to the next shift.
-  claim if old @mode is not :playing or old @shift.stage is not :over { identical(self, old self) }
+  // Only the report leads to the next shift, which has the next number.
+  claim if old @mode is :playing and old @shift.stage is :over {
+    @seed == old @seed +% 1 and identical(@shift, Shift(@seed))
+  } else {
+    identical(self, old self)
+  }
 
   if not @shows_report() { return }
   @earlier_best = max(@earlier_best else 0, @shift.takings())

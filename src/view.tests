@@ -505,6 +505,25 @@ test "the report has each chair's weakness, best limit and price" (seed: u64, pl
   expect rows[heading + 11].starts_with("The kindling") == (percent < 25)
 }
 
+test "the shift that N starts is the one that its number starts" {
+  (seed, next) = each((u64(1), u64(2)), (u64.max_value(), u64(0)))
+  var reached = Game(seed), started = Game(next)
+  reached.finish_shift()
+  reached.play(each("n", "N"), shift.belt_ticks)
+  expect reached.app.shift == started.app.shift
+
+  // The verdicts have each chair's weakness and limits.
+  for _ in 0..8 {
+    reached.follow(:wreck)
+    started.follow(:wreck)
+    expect reached.screen() == started.screen()
+    reached.move_on()
+    started.move_on()
+  }
+
+  expect reached.screen().contains("End of shift {next} ")
+}
+
 test "the best takings are those of all the earlier shifts" {
   var game = Game(7)
   for (sales, remark) in [
