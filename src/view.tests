@@ -11,9 +11,13 @@ const left = "\x1b[D"
 
 type Game { app: App, session: ui.Session }
 
+fn Game.of(take app: App, size: (Int, Int) = (80, 24)) -> Game {
+  Game { app, session: ui.Session.new(size) }
+}
+
 // Starts a game, and waits for the first chair to arrive.
-fn Game.new(seed: u64, size: (Int, Int) = (80, 24)) -> Game {
-  var game = Game { app: App(seed), session: ui.Session.new(size) }
+fn Game.new(seed: u64) -> Game {
+  var game = Game.of(App(seed))
   game.play("\r", shift.belt_ticks)
   game
 }
@@ -34,6 +38,8 @@ fn Game.play(edit self, keys: Str, ticks: Int) {
     _ = @screen()
   }
 }
+
+fn Game.resize(edit self, size: (Int, Int)) { @session.resize(size) }
 
 test "the arrows and WASD drive the ram" {
   (press, back_off, back, forward) =
@@ -73,11 +79,11 @@ test "Q asks first, and Enter goes back to the chair without selling it" {
 }
 
 test "Q quits at once from the opening instructions, but asks during a pause" {
-  var opening = Game { app: App(1), session: ui.Session.new((80, 24)) }
+  var opening = Game.of(App(1))
   opening.play("q", 0)
   expect opening.session.has_quit()
 
-  var game = Game { app: App(1), session: ui.Session.new((80, 24)) }
+  var game = Game.of(App(1))
   game.play("y\rypy", 0)
   expect not game.session.has_quit() and game.screen().contains("hidden weak joint")
   game.play("q", 0)
@@ -391,7 +397,7 @@ test "the screen has the scene and the graph side by side, as their own tests se
 }
 
 test "the game begins with its instructions, and nothing moves during a pause" {
-  var game = Game { app: App(1), session: ui.Session.new((80, 24)) }
+  var game = Game.of(App(1))
   expect game.screen().contains("hidden weak joint") and not game.screen().contains("…")
   expect game.screen().contains("holds for 3 seconds")
   game.play("\r{up}", 30)
@@ -413,7 +419,7 @@ fn Game.finish_shift(edit self) {
 
 test "the instructions name the shift, at the opening and during a pause" {
   seed = each(1, u64.max_value())
-  var game = Game { app: App(seed), session: ui.Session.new((80, 24)) }
+  var game = Game.of(App(seed))
   expect game.screen().contains("shift {seed} ")
   game.skip("\r", shift.belt_ticks)
   game.finish_shift()
@@ -542,6 +548,40 @@ test "the best takings are those of all the earlier shifts" {
   }
 }
 
+test "a terminal that shrinks stops the game, which is paused when there's room again" {
+  var game = Game(1)
+  game.play("{right}{up}", 20)
+  (shift_before, screen_before) = (copy game.app.shift, game.screen())
+  expect screen_before.contains("pressing")
+
+  game.resize((80, 23))
+  game.play("\rps", 100)
+  expect game.screen().contains("Needs 80 by 24, has 80 by 23")
+  game.resize((80, 24))
+  game.play("", 20)
+  expect game.screen().contains("hidden weak joint")
+  game.play("p", 0)
+  expect game.app.shift == shift_before and game.screen() == screen_before
+}
+
+test "the opening instructions and the report wait behind the notice" {
+  var game = Game.of(App(1), (79, 24))
+  game.play("\r", 20)
+  expect game.screen().trim()
+    == "Needs 80 by 24, has 79 by 24.\nEnlarge the terminal, or press Q to quit."
+  game.resize((80, 24))
+  expect game.screen().contains("hidden weak joint") and game.app == App(1)
+
+  game.skip("\r", shift.belt_ticks)
+  game.finish_shift()
+  report = game.screen()
+  game.resize((40, 10))
+  game.play("np", 20)
+  expect not game.screen().contains("End of shift")
+  game.resize((80, 24))
+  expect game.screen() == report
+}
+
 // A model of the pages, from the rules alone. `sign` is some text that the page shows.
 table Page        | sign: Str {
   opening         | "hidden weak joint"
@@ -571,7 +611,7 @@ type Tour { game: Game, page: Page }
 
 // Starts at the opening instructions, or else at this stage of a shift.
 fn Tour.new(stage: shift.Stage?) -> Tour {
-  var game = Game { app: App(1), session: ui.Session.new((80, 24)) }
+  var game = Game.of(App(1))
   goal = stage else return Tour { game, page: :opening }
   game.skip("\r", 0)
   while game.app.shift.stage != goal {
@@ -623,8 +663,7 @@ test "every key does what the model says, on every page" {
   for key in keys.chars { start.press("{key}") }
   printable = List.filled_by(95, at => "{Char(u8(32 + at))}")
   for key in printable + [up, down, left, right, "\r", "\t", "\x1b", "\x04", "\x11", "\x1by"] {
-    game = Game { app: start.game.app, session: ui.Session.new((80, 24)) }
-    var tour = Tour { ..start, game }
+    var tour = Tour { ..start, game: Game.of(start.game.app) }
     tour.press(key)
   }
 }
@@ -666,7 +705,7 @@ test "any keys can be played on a screen of any size" (
   moves: List<(u8, u8)>,
 ) {
   keys = [up, up, " ", down, left, right, "\r", "p", "n", "x"]
-  var game = Game { app: App(seed), session: ui.Session.new((Int(columns), Int(rows) % 64)) }
+  var game = Game.of(App(seed), (Int(columns), Int(rows) % 64))
   game.play("\r", 0)
   for (key, ticks) in moves.first_items(24) {
     for _ in 0..Int(ticks) % 100 { game.app.tick() }
