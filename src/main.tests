@@ -95,6 +95,17 @@ test "by the clock, the count is three seconds and the belt waits for thirty" {
   expect film.time_of("Time's up") - film.time_of("Time    29 s") == 29s
 }
 
+test "by the clock, a chair that's being pressed waits while the terminal is small, and after" {
+  Stdin.after(1s, "\rw")
+  Terminal.after(3s, 80, 4)
+  Stdin.after(4s, "\rps")
+  Terminal.after(13s, 80, 24)
+  Stdin.after(23s, "p")
+  film = Film("1", 30s)
+  expect 3s <= film.time_of("Needs 80 by 24, has 80 by 4") < 3100ms
+  expect 23s < film.time_of("Creak!") <= film.time_of("WRECKED") - 1200ms
+}
+
 test "--seed chooses the shift" {
   Stdin.after(1s, "\r")
   seed = each(0..6)

@@ -606,8 +606,19 @@ fn Page.after(self, key: Str) -> Page {
   }
 }
 
-// A game, and the page that the model says it's on.
-type Tour { game: Game, page: Page }
+// Behind the notice, the keys can only quit, raise the question or take it back.
+fn Page.after_on_notice(self, key: Str) -> Page {
+  match @after(key) {
+    :ended => :ended
+    :asking => :asking
+    else => if self is :asking { :pause } else { self }
+  }
+}
+
+// A game, and the page that the model says it's on, though that may be behind the notice.
+type Tour { game: Game, page: Page, size: (Int, Int) = (80, 24) }
+
+fn Tour.has_room(self) -> Bool { @size.0 >= 80 and @size.1 >= 24 }
 
 // Starts at the opening instructions, or else at this stage of a shift.
 fn Tour.new(stage: shift.Stage?) -> Tour {
@@ -623,16 +634,42 @@ fn Tour.new(stage: shift.Stage?) -> Tour {
 
 fn Tour.check_page(edit self) {
   expect @game.session.has_quit() == (@page is :ended)
+  if @page is :ended { return }
   screen = @game.screen()
+  if not @has_room() { return @check_notice(screen) }
   is_verdict = @page is :machine and @game.app.shift.trial.outcome is not none
   expect screen.contains(if is_verdict { "Its weakness was" } else { @page.sign })
-  expect @page is :ended or screen.contains(question) == (@page is :asking)
+  expect screen.contains(question) == (@page is :asking) and not screen.contains("Needs")
+}
+
+// The screen has nothing but the start of the notice, and all of it where that plainly fits.
+fn Tour.check_notice(self, screen: Str) {
+  (columns, rows) = @size
+  sizes = "Needs 80 by 24, has {columns} by {rows}."
+  lines: List<Text> = if @page is :asking {
+    ["{question} Y quits, Enter or P doesn't.", sizes]
+  } else {
+    [sizes, "Enlarge the terminal, or press Q to quit."]
+  }
+
+  (shown, whole) = (screen.words().list().join(""), lines.join("").replace(" ", ""))
+  expect whole.starts_with(shown.trim_suffix("…"))
+  if columns >= 60 and rows >= 1 { expect screen.starts_with(lines[0].trim_suffix(".")) }
+  if (columns >= 60 and rows >= 2) or (columns >= 12 and rows >= 12) { expect shown == whole }
+}
+
+// A tick falls due just as the size changes, and passes only if there's room before and after.
+fn Tour.resize(edit self, size: (Int, Int)) {
+  @size = size
+  if @page is :machine and not @has_room() { @page = :pause }
+  @game.resize(size)
+  @wait()
 }
 
 // Only a key that's pressed at the machine, and stays there, does anything to a shift.
 fn Tour.press(edit self, key: Str) {
   (from, before) = (@page, copy @game.app.shift)
-  @page = from.after(key)
+  @page = if @has_room() { from.after(key) } else { from.after_on_notice(key) }
   @game.play(key, 0)
   @check_page()
   if from is :machine | :report and @page is :machine { return }
@@ -643,13 +680,14 @@ fn Tour.press(edit self, key: Str) {
 fn Tour.wait(edit self) {
   var expected = copy @game.app.shift
   if @page is :machine { expected.tick() }
-  @game.play("", 1)
+  @game.session.advance(tick_length)
+  _ = @game.screen()
   expect @game.app.shift == expected
   if expected.stage is :over and @page is :machine { @page = :report }
   @check_page()
 }
 
-test "every key does what the model says, on every page" {
+test "every key does what the model says, on every page and on the notice" {
   (stage, keys) = each(
     (none, ""),
     (some(shift.Stage.testing), ""),
@@ -661,10 +699,12 @@ test "every key does what the model says, on every page" {
 
   var start = Tour(stage)
   for key in keys.chars { start.press("{key}") }
+  start.resize(each((80, 24), (79, 24)))
   printable = List.filled_by(95, at => "{Char(u8(32 + at))}")
   for key in printable + [up, down, left, right, "\r", "\t", "\x1b", "\x04", "\x11", "\x1by"] {
-    var tour = Tour { ..start, game: Game.of(start.game.app) }
+    var tour = Tour { ..start, game: Game.of(start.game.app, start.size) }
     tour.press(key)
+    if tour.page is not :ended { tour.resize((80, 24)) }
   }
 }
 
@@ -681,9 +721,9 @@ test "no key that's held from the last verdict gets past the report" {
   expect game.app.seed == 1 and game.app.shift.outcomes.size == 8
 }
 
-type Step = enter | p | q | y | n | w | wait
+type Step = enter | p | q | y | n | w | wait | restore | resize(u8, u8)
 
-test "any run of keys follows the model, from any stage of a shift" (
+test "any run of keys and sizes follows the model, from any stage of a shift" (
   stage: shift.Stage?,
   steps: List<Step>,
 ) {
@@ -692,10 +732,22 @@ test "any run of keys follows the model, from any stage of a shift" (
     if tour.page is :ended { return }
     match step {
       :wait => tour.wait()
+      :restore => tour.resize((80, 24))
+      :resize(columns, rows) => tour.resize((Int(columns) % 128, Int(rows) % 32))
       :enter => tour.press("\r")
-      else => tour.press(step.name)
+      :p | :q | :y | :n | :w => tour.press("{step}")
     }
   }
+}
+
+test "a chair is stopped at just the sizes under 80 by 24, and Q still asks there" {
+  var tour = Tour(:testing)
+  tour.press("w")
+  tour.wait()
+  tour.resize((each(0, 1, 5, 12, 60, 79, 80, 81), each(0, 1, 2, 4, 9, 12, 23, 24, 25)))
+  tour.wait()
+  tour.press("q")
+  tour.press("y")
 }
 
 test "any keys can be played on a screen of any size" (
