@@ -4,7 +4,6 @@
 - The spec doesn't say whether a lean has to stay the same through the count. Here it doesn't: only the load counts.
 - The spec doesn't say whether a chair that breaks keeps the rating that it had earned. Here it doesn't: wreckage sells for nothing.
 - Should the ram slow down before the ends of its travel? Here it stops dead at 0 and 300 kg, which is the one exception to rule 4.
-- Should a terminal under 80 by 24 pause the game? Here it plays on with what fits, and a very small one has no graph.
 
 ## Rules that must always hold
 1. No chair breaks without warning. The joint that breaks has been marked as soft for at least a second, and the graph has left its dotted line.
@@ -16,6 +15,7 @@
 7. No chair breaks while the gauge reads its limit for that lean, or less. Held at a higher reading, it breaks.
 8. In the middle of a shift, no key but Ctrl-C quits without asking me.
 9. A shift's number always gives the same chairs, however it's reached.
+10. No time passes for a chair while I can't see the whole machine.
 
 ## Other rules
 - The ram's load goes up to 300 kg. A chair that could hold more has its limit shown as 300+.
@@ -35,4 +35,6 @@
 - Enter doesn't dismiss a verdict in its first second.
 - Enter or P at the question about quitting goes back to play, even if the game was paused before Q. Other keys but Y do nothing there.
 - P shows the instructions from the report too. The shift is over by then, so Q there quits at once.
+- On the notice of a small terminal, Enter or P takes back the question about quitting, and the shift stays paused. A question that's left up is still there when there's room again.
+- The notice wraps, and is cut off where it doesn't fit. The question about quitting comes before the sizes.
 - Every design comes up once in a shift before any comes up again. The next shift has the next number, and nothing is saved between runs.

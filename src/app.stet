@@ -10,6 +10,8 @@ pub type App {
   pub readonly seed: u64,
   pub readonly shift: Shift,
   pub readonly mode: Mode = :opening,
+  // Whether the player can see the whole machine. If not, all that they can do is quit.
+  pub readonly has_room: Bool = true,
   // The highest takings of the shifts before this one.
   pub readonly earlier_best: Int? = none,
 }
@@ -17,6 +19,9 @@ pub type App {
 
   // A shift's number always gives the same chairs, however it's reached.
   claim identical(@shift.chairs, Shift(@seed).chairs)
+
+  // No shift runs unseen.
+  claim @has_room or @mode is not :playing or @shift.stage is :over
 
   // Nothing has been played at the opening, so there's nothing to lose by quitting there.
   claim if @mode is :opening {
@@ -27,14 +32,28 @@ pub fn App.new(seed: u64) -> App { App { seed, shift: Shift(seed) } }
 
 pub fn App.is_running(self) -> Bool { @mode is :playing and @shift.stage is not :over }
 
-pub fn App.shows_report(self) -> Bool { @mode is :playing and @shift.stage is :over }
+pub fn App.shows_report(self) -> Bool { @has_room and @mode is :playing and @shift.stage is :over }
 
 pub fn App.is_mid_shift(self) -> Bool { @mode is not :opening and @shift.stage is not :over }
+
+pub fn App.set_room(edit self, has_room: Bool) {
+  claim identical(@shift, old @shift)
+
+  // Getting the room back doesn't resume the game.
+  claim if has_room { @mode == old @mode }
+
+  if not has_room and @is_running() { @mode = :paused }
+  @has_room = has_room
+}
 
 pub fn App.toggle_pause(edit self) {
   claim identical(@shift, old @shift)
 
-  @mode = if @mode is :playing { :paused } else { :playing }
+  if @has_room {
+    @mode = if @mode is :playing { :paused } else { :playing }
+  } else if @mode is :asking {
+    @mode = :paused
+  }
 }
 
 pub fn App.ask_to_quit(edit self) {
@@ -62,7 +81,7 @@ pub fn App.obey(edit self, command: Command) {
 
 pub fn App.start_next_shift(edit self) {
   // Only the report leads to the next shift, which has the next number.
-  claim if old @mode is :playing and old @shift.stage is :over {
+  claim if old @has_room and old @mode is :playing and old @shift.stage is :over {
     @seed == old @seed +% 1 and identical(@shift, Shift(@seed))
   } else {
     identical(self, old self)

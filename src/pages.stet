@@ -1,4 +1,5 @@
-// The screens of text: the instructions, the question before quitting, and the report on a shift.
+// The screens of text: the instructions, the question before quitting, the notice on a terminal
+// that's too small, and the report at the end of a shift.
 import extra/term_ui as ui
 import ./app { App }
 import ./chair { Chair }
@@ -8,6 +9,8 @@ import ./rating { count_seconds }
 import ./shift { price }
 import ./trial { Outcome }
 import ./verdict
+
+const question = "Quit, and give up this shift?"
 
 fn page(title: Str, children: fn()) {
   ui.overlay(:center, width: :fixed(78), children: () => {
@@ -42,10 +45,22 @@ pub fn show_instructions(seed: u64) {
 pub fn show_question() {
   page("Paused", () => {
     ui.label("")
-    ui.label("Quit, and give up this shift?", align: :center)
+    ui.label(question, align: :center)
     ui.label("")
     ui.label("Y quit  Enter or P play on", style: palette.strong, align: :center)
   })
+}
+
+// What matters most comes first, since the rest may not fit.
+pub fn show_notice(needed: (Int, Int), size: (Int, Int), is_asking: Bool) {
+  sizes = "Needs {needed.0} by {needed.1}, has {size.0} by {size.1}."
+  ui.text(
+    if is_asking {
+      "{question} Y quits, Enter or P doesn't.\n{sizes}"
+    } else {
+      "{sizes}\nEnlarge the terminal, or press Q to quit."
+    }
+  )
 }
 
 fn best_kg(chair: Chair) -> Size {

@@ -12,6 +12,9 @@ import ./shift { Shift }
 import ./trial { Command }
 import ./verdict
 
+// The smallest terminal that shows the whole machine, in columns and rows.
+const needed_size = (80, 24)
+
 fn command_for(key: tui.Key) -> Command? {
   match key {
     :up | :char('w' | 'W') => :drive(:press)
@@ -66,21 +69,28 @@ fn show_machine(shift: Shift, columns: Size) {
   }
 }
 
-// This runs again after every key or timer, so change the state only inside a handler.
-pub fn show(edit app: App) {
+// This runs again after every key or timer, so change the state only inside a handler, or in a way
+// that can be repeated. `size` is the terminal's own, since the one from `ui.with_size` is still
+// the old one for a tick that falls due at a resize.
+pub fn show(edit app: App, size: (Int, Int)) {
   // The game moves on by one tick at most, and only when a timer of 50 ms has gone off.
   claim before App.tick(_) { ui.every(_, 50ms) returned true }
   claim App.tick.calls.size <= 1
+
+  // Nothing happens to a shift in a terminal that's too small.
+  claim if size.0 < 80 or size.1 < 24 { identical(app.shift, old app.shift) }
 
   // In the middle of a shift, it quits only if the question was already up.
   claim before ui.quit() {
     old app.mode is :opening | :asking or old app.shift.stage is :over
   }
 
+  app.set_room(size.0 >= needed_size.0 and size.1 >= needed_size.1)
   handle_keys(edit app)
   if app.is_running() and ui.every("tick", tick_length) { app.tick() }
 
   match app.mode {
+    _ if not app.has_room => pages.show_notice(needed_size, size, app.mode is :asking)
     :opening | :paused => pages.show_instructions(app.seed)
     :asking => pages.show_question()
     :playing if app.shows_report() => pages.show_report(app)

@@ -9,10 +9,10 @@ const down = "\x1b[B"
 const right = "\x1b[C"
 const left = "\x1b[D"
 
-type Game { app: App, session: ui.Session }
+type Game { app: App, session: ui.Session, size: (Int, Int) }
 
 fn Game.of(take app: App, size: (Int, Int) = (80, 24)) -> Game {
-  Game { app, session: ui.Session.new(size) }
+  Game { app, session: ui.Session.new(size), size }
 }
 
 // Starts a game, and waits for the first chair to arrive.
@@ -26,7 +26,7 @@ fn Game.new(seed: u64) -> Game {
 fn Game.picture(edit self) -> Text { @screen().lines()[1..19].join("\n") }
 
 fn Game.screen(edit self) -> Text {
-  @session.render((edit provider) => with ui.View = edit provider { show(edit @app) }).text()
+  @session.render((edit provider) => with ui.View = edit provider { show(edit @app, @size) }).text()
 }
 
 // Types the keys, and then lets some ticks pass.
@@ -39,7 +39,10 @@ fn Game.play(edit self, keys: Str, ticks: Int) {
   }
 }
 
-fn Game.resize(edit self, size: (Int, Int)) { @session.resize(size) }
+fn Game.resize(edit self, size: (Int, Int)) {
+  @size = size
+  @session.resize(size)
+}
 
 test "the arrows and WASD drive the ram" {
   (press, back_off, back, forward) =
@@ -616,9 +619,9 @@ fn Page.after_on_notice(self, key: Str) -> Page {
 }
 
 // A game, and the page that the model says it's on, though that may be behind the notice.
-type Tour { game: Game, page: Page, size: (Int, Int) = (80, 24) }
+type Tour { game: Game, page: Page }
 
-fn Tour.has_room(self) -> Bool { @size.0 >= 80 and @size.1 >= 24 }
+fn Tour.has_room(self) -> Bool { @game.size.0 >= 80 and @game.size.1 >= 24 }
 
 // Starts at the opening instructions, or else at this stage of a shift.
 fn Tour.new(stage: shift.Stage?) -> Tour {
@@ -644,7 +647,7 @@ fn Tour.check_page(edit self) {
 
 // The screen has nothing but the start of the notice, and all of it where that plainly fits.
 fn Tour.check_notice(self, screen: Str) {
-  (columns, rows) = @size
+  (columns, rows) = @game.size
   sizes = "Needs 80 by 24, has {columns} by {rows}."
   lines: List<Text> = if @page is :asking {
     ["{question} Y quits, Enter or P doesn't.", sizes]
@@ -660,9 +663,8 @@ fn Tour.check_notice(self, screen: Str) {
 
 // A tick falls due just as the size changes, and passes only if there's room before and after.
 fn Tour.resize(edit self, size: (Int, Int)) {
-  @size = size
-  if @page is :machine and not @has_room() { @page = :pause }
   @game.resize(size)
+  if @page is :machine and not @has_room() { @page = :pause }
   @wait()
 }
 
@@ -702,7 +704,7 @@ test "every key does what the model says, on every page and on the notice" {
   start.resize(each((80, 24), (79, 24)))
   printable = List.filled_by(95, at => "{Char(u8(32 + at))}")
   for key in printable + [up, down, left, right, "\r", "\t", "\x1b", "\x04", "\x11", "\x1by"] {
-    var tour = Tour { ..start, game: Game.of(start.game.app, start.size) }
+    var tour = Tour { ..start, game: Game.of(start.game.app, start.game.size) }
     tour.press(key)
     if tour.page is not :ended { tour.resize((80, 24)) }
   }

@@ -15,6 +15,10 @@ fn wait_for(terminal: net.Conn, edit screen: tui.Pane, text: Str) {
   }
 }
 
+fn resize(terminal: net.Conn, rows: Int) {
+  if Exec.resize(terminal, rows, 80) is not :done { panic("it couldn't be resized") }
+}
+
 fn main() {
   program = settings.program("PROGRAM") else panic("PROGRAM isn't set")
   options = exec.Start {
@@ -30,6 +34,12 @@ fn main() {
   var screen = tui.Pane.new(80, 24, 0)
   wait_for(terminal, edit screen, "hidden weak joint")
   terminal.add("\raaaw".bytes)
+  wait_for(terminal, edit screen, "pressing")
+  resize(terminal, 23)
+  wait_for(terminal, edit screen, "Needs 80 by 24, has 80 by 23")
+  resize(terminal, 24)
+  wait_for(terminal, edit screen, "hidden weak joint")
+  terminal.add("p".bytes)
   wait_for(terminal, edit screen, "Creak!")
   wait_for(terminal, edit screen, "WRECKED")
   terminal.add("q".bytes)
