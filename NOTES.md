@@ -1,16 +1,14 @@
 # Notes
 
 ## Open questions
-- The spec doesn't say whether a lean has to stay the same through the count. Here it doesn't: only the load counts.
-- The spec doesn't say whether a chair that breaks keeps the rating that it had earned. Here it doesn't: wreckage sells for nothing.
-- Should the ram slow down before the ends of its travel? Here it stops dead at 0 and 300 kg, which is the one exception to rule 4.
+None.
 
 ## Rules that must always hold
 1. No chair breaks without warning. The joint that breaks has been marked as soft for at least a second, and the graph has left its dotted line.
-2. My rating is the highest whole load that the chair held for the full count, no more and no less.
+2. My rating is the highest whole load that the chair held for the full count, no more and no less. The lean may change during the count.
 3. A chair breaks only because I overloaded it. Its frame, its flaw and my lean decide that, and nothing changes after it arrives.
-4. The ram can't stop dead. It takes time to reverse, even when I sell the chair or run out of time.
-5. Every chair leaves exactly once, sold for its rating or wrecked for nothing.
+4. The ram can't stop dead, except at the ends of its travel, 0 and 300 kg. Anywhere else it takes time to reverse, even when I sell the chair or run out of time.
+5. Every chair leaves exactly once, sold for its rating or wrecked for nothing, whatever rating it had earned.
 6. The weak joint is hidden until it softens, and I'm always shown it when the chair leaves.
 7. No chair breaks while the gauge reads its limit for that lean, or less. Held at a higher reading, it breaks.
 8. In the middle of a shift, no key but Ctrl-C quits without asking me.

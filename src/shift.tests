@@ -38,6 +38,12 @@ test "a shift is eight chairs, and only those that are sold earn anything" (seed
   expect shift.outcomes.count(outcome => outcome is :wrecked(_)) == 4
 }
 
+test "a wreck earns nothing, whatever rating it had" {
+  var shift = Shift(1)
+  shift.wreck()
+  expect shift.trial.record.rating > 0 and shift.takings() == 0
+}
+
 test "a verdict can't be skipped in its first second, and then waits for the player" {
   var shift = Shift(1)
   shift.wreck()

@@ -84,6 +84,15 @@ test "selling lifts the ram for good, and rates the chair" {
   expect trial.outcome == :rated(30)
 }
 
+test "the lean may change during a count" {
+  var trial = trial_from(:kitchen, 1)
+  trial.load_to(30)
+  trial.lean_to(3)
+  expect trial.ram.lean == 3 and trial.record.rating < 30
+  trial.wait(48)
+  expect trial.record.rating == 30
+}
+
 test "a chair can't be sold before it has a rating, and the ram backs off instead" {
   var trial = trial_from(:kitchen, 1)
   trial.obey(:drive(:press))
