@@ -77,7 +77,8 @@ pub fn show(edit app: App, size: (Int, Int)) {
   claim before App.tick(_) { ui.every(_, 50ms) returned true }
   claim App.tick.calls.size <= 1
 
-  // Nothing happens to a shift in a terminal that's too small.
+  // Nothing happens to a shift in a terminal that's too small, and it isn't left running.
+  claim app.has_room == (size.0 >= 80 and size.1 >= 24)
   claim if size.0 < 80 or size.1 < 24 { identical(app.shift, old app.shift) }
 
   // In the middle of a shift, it quits only if the question was already up.
