@@ -124,6 +124,7 @@ pub proof fn holds_its_limit(chair: Chair, at: Size, lean: Lean, load: Grams) {
   require at < chair.joint_count()
   claim if load / 1000 <= chair.limit_kg(lean) { chair.stress(at, lean, load) <= 1_000_000 }
 
+  // The limit was found by trying whole kilograms, and a joint feels only those.
   prove chair.stress(at, lean, load) == chair.stress(at, lean, load / 1000 * 1000)
 }
 
