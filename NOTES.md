@@ -25,7 +25,7 @@ None.
 - The ram leans one notch in a fifth of a second. Each new chair finds it upright and unloaded.
 - Sound joints soften and break too, under two or three times the load, so the joint that breaks isn't always the weak one.
 - A soft joint firms up again when it's relieved, half as fast as it can soften, and keeps its full strength.
-- A chair's limits are for a steady lean. Rocking between leans can earn a few percent more.
+- A chair's limits are for a steady lean. Rocking between leans can earn a few percent more, and on a rare chair about 8%.
 - The graph shows only the readings that were taken at the present lean. Joints that soften together add up on it.
 - The graph's axes fit the loads since the ram came to its present lean, so an older trace can run off their end.
 - A chair can bend out of the picture. A soft joint that goes with it is marked at the nearest edge.

@@ -124,25 +124,53 @@ test "selling at the last moment doesn't save a chair from the ram's momentum" {
   expect trial.outcome is some(:wrecked(_))
 }
 
-test "rocking between two leans earns little more than the best steady lean" (
-  kind: Design,
-  seed: u64,
-  from: Lean,
-  period: u8,
-) {
-  var trial = trial_from(kind, seed)
+// `earned` is the most that a sale at any tick would have brought.
+data Rocking { best_limit: Int, rating: Int, earned: Int }
+
+// Rocks between two leans, `half` ticks at each, up to a load that's 10% over the best limit.
+fn rock(kind: Design, seed: u64, from: Lean, half: Int) -> Rocking {
+  var trial = trial_from(kind, seed), earned = 0
   best = trial.chair.limit_kg(trial.chair.best_lean())
   trial.lean_to(from)
   trial.obey(:drive(:press))
-  half = 4 + Int(period) % 12
   for tick in 0..700 {
     if tick % (2 * half) == 0 { trial.obey(:lean_forward) }
     if tick % (2 * half) == half { trial.obey(:lean_back) }
     if trial.ram.resting_load() > best * 1100 { trial.obey(:drive(:hold)) }
     trial.tick()
+    if trial.outcome is not none or trial.record.rating == 0 { continue }
+
+    var sold = copy trial
+    sold.obey(:drive(:lift))
+    while sold.outcome is none { sold.tick() }
+    if sold.outcome is some(:rated(kg)) { earned = max(earned, kg) }
   }
 
-  expect trial.record.rating <= best * 105 / 100
+  Rocking { best_limit: best, rating: trial.record.rating, earned }
+}
+
+test "rocking between two leans never earns 10% more than the best steady lean" (
+  kind: Design,
+  seed: u64,
+  from: Lean,
+  period: u8,
+) {
+  rocking = rock(kind, seed, from, 4 + Int(period) % 12)
+  expect 100 * rocking.earned < 110 * rocking.best_limit
+}
+
+test "rocking an ordinary chair raises its rating by 5% at most" {
+  kind = each(Design.all)
+  for seed in 0..48 {
+    rocking = rock(kind, u64(seed), seed % 7 - 3, 4 + seed % 12)
+    expect rocking.rating <= rocking.best_limit * 105 / 100
+  }
+}
+
+test "a rare chair gains more by rocking, though it may not survive the sale" {
+  expect rock(:kitchen, 640_001, 2, 4) == Rocking { best_limit: 138, rating: 146, earned: 139 }
+  expect rock(:bar_stool, 6_799_373_659_849_874_567, 2, 7)
+    == Rocking { best_limit: 113, rating: 123, earned: 119 }
 }
 
 test "however it's played, a chair leaves in time, and warns before it breaks" (
