@@ -1,19 +1,24 @@
 # Notes
 
 ## Open questions
-None.
+- Should Q ask on the instructions that a career opens on, when its shift is part done? It quits at once, as on any opening instructions, since nothing has been played yet and nothing is lost. So rule 8 starts at the first Enter or P.
+- What's in the till after the sack? It pays nothing unless it can pay in full, so the report shows the balance that fell short.
 
 ## Rules that must always hold
 1. No chair breaks without warning. The joint that breaks has been marked as soft for at least a second, and the graph has left its dotted line.
 2. My rating is the highest whole load that the chair held for the full count, no more and no less. The lean may change during the count.
 3. A chair breaks only because I overloaded it. Its frame, its flaw and my lean decide that, and nothing changes after it arrives.
 4. The ram can't stop dead, except at the ends of its travel, 0 and 300 kg. Anywhere else it takes time to reverse, even when I sell the chair or run out of time.
-5. Every chair leaves exactly once, sold for its rating or wrecked for nothing, whatever rating it had earned.
+5. Every chair leaves exactly once, sold for its rating, or else wrecked or abandoned for nothing, whatever rating it had earned.
 6. The weak joint is hidden until it softens, and I'm always shown it when the chair leaves.
 7. No chair breaks while the gauge reads its limit for that lean, or less. Held at a higher reading, it breaks.
 8. In the middle of a shift, no key but Ctrl-C quits without asking me.
 9. A shift's number always gives the same chairs, however it's reached.
 10. No time passes for a chair while I can't see the whole machine.
+11. Leaving a career and coming back never gives me a second go at a chair that I've loaded, and never changes an outcome that I've seen.
+12. Each shift of a career is settled with the till exactly once, and the till is never below $0.
+13. Every quota can be met.
+14. However the program ends, a career's file still opens, and has every outcome that I've been shown.
 
 ## Other rules
 - The ram's load goes up to 300 kg. A chair that could hold more has its limit shown as 300+.
@@ -21,7 +26,7 @@ None.
 - A load that's rising still earns a rating, which is the lowest load of the last three seconds.
 - Selling can't be undone, and a chair can still break while the ram reverses. Before there's a rating, Enter only backs off.
 - When the time runs out, the ram lifts as it does for a sale. A chair with no rating leaves unsold, rated 0.
-- The header marks each chair `$` if it sold, `-` if it left unsold, `x` if it was wrecked and `h` until then.
+- The header marks each chair `$` if it sold, `-` if it left unsold or was abandoned, `x` if it was wrecked and `h` until then.
 - The ram leans one notch in a fifth of a second. Each new chair finds it upright and unloaded.
 - Sound joints soften and break too, under two or three times the load, so the joint that breaks isn't always the weak one.
 - A soft joint firms up again when it's relieved, half as fast as it can soften, and keeps its full strength.
@@ -35,4 +40,11 @@ None.
 - P shows the instructions from the report too. The shift is over by then, so Q there quits at once.
 - On the notice of a small terminal, Enter or P takes back the question about quitting, and the shift stays paused. A question that's left up is still there when there's room again.
 - The notice wraps, and is cut off where it doesn't fit. The question about quitting comes before the sizes.
-- Every design comes up once in a shift before any comes up again. The next shift has the next number, and nothing is saved between runs.
+- Every design comes up once in a shift before any comes up again. The next shift has the next number. Without `--career`, nothing is saved between runs.
+- Any load puts a career's chair at stake, even the few grams that the gauge reads as 0 kg. Leaning alone doesn't.
+- An abandoned chair's verdict comes first on every return, until it has been shown. It marks no lean among the limits, and its graph is empty.
+- If I leave after the last chair's verdict, I come back to the report.
+- A shift is settled when its report comes up. From then on, the instructions give the new till and best week too.
+- A week can score $0, and that counts as a best week. The best takings include those of a shift that got me sacked.
+- A save fails if the career's file has been moved, removed or replaced during play. What couldn't be saved isn't shown, so a chair whose outcome couldn't be saved is abandoned.
+- No career is started if there's no terminal to play it on.
