@@ -124,29 +124,59 @@ test "selling at the last moment doesn't save a chair from the ram's momentum" {
   expect trial.outcome is some(:wrecked(_))
 }
 
+fn Trial.best_limit(self) -> Int { @chair.limit_kg(@chair.best_lean()) }
+
+// Rocks between two leans, `half` ticks at each, up to a load that's 10% over the best limit.
+fn Trial.rock(edit self, from: Lean, half: Int, after_tick: fn(Trial)) {
+  best = @best_limit()
+  @lean_to(from)
+  @obey(:drive(:press))
+  for tick in 0..700 {
+    if tick % (2 * half) == 0 { @obey(:lean_forward) }
+    if tick % (2 * half) == half { @obey(:lean_back) }
+    if @ram.resting_load() > best * 1100 { @obey(:drive(:hold)) }
+    @tick()
+    if @outcome is not none { return }
+    after_tick(self)
+  }
+}
+
 // `earned` is the most that a sale at any tick would have brought.
 data Rocking { best_limit: Int, rating: Int, earned: Int }
 
-// Rocks between two leans, `half` ticks at each, up to a load that's 10% over the best limit.
 fn rock(kind: Design, seed: u64, from: Lean, half: Int) -> Rocking {
   var trial = trial_from(kind, seed), earned = 0
-  best = trial.chair.limit_kg(trial.chair.best_lean())
-  trial.lean_to(from)
-  trial.obey(:drive(:press))
-  for tick in 0..700 {
-    if tick % (2 * half) == 0 { trial.obey(:lean_forward) }
-    if tick % (2 * half) == half { trial.obey(:lean_back) }
-    if trial.ram.resting_load() > best * 1100 { trial.obey(:drive(:hold)) }
-    trial.tick()
-    if trial.outcome is not none or trial.record.rating == 0 { continue }
-
-    var sold = copy trial
+  trial.rock(from, half, now => {
+    if now.record.rating == 0 { return }
+    var sold = copy now
     sold.obey(:drive(:lift))
     while sold.outcome is none { sold.tick() }
     if sold.outcome is some(:rated(kg)) { earned = max(earned, kg) }
+  })
+
+  Rocking { best_limit: trial.best_limit(), rating: trial.record.rating, earned }
+}
+
+// Rocks this many drawn chairs, and counts those whose rating is over 5% above their best limit.
+fn count_large_gains(seed: u64, plays: Int) -> Int {
+  var rng = random.new(seed), large_gains = 0
+  for _ in 0..plays {
+    var trial = Trial(Chair(Design.all[rng.below(Design.all.size)], edit rng))
+    trial.rock(rng.below(7) - 3, 4 + rng.below(12), _ => {})
+    if 100 * trial.record.rating > 105 * trial.best_limit() { large_gains += 1 }
   }
 
-  Rocking { best_limit: best, rating: trial.record.rating, earned }
+  large_gains
+}
+
+// About one play in 10,000 gains more. At that rate, one batch in 400,000 has three.
+test "rocking raises the rating of a drawn chair by 5% at most, with rare exceptions" (seed: u64) {
+  expect count_large_gains(seed, 250) <= 2
+}
+
+test "of 10,000 chairs, rocking raises the rating of only a few by over 5%" {
+  set_time_limit(120s)
+  expect count_large_gains(0, 10_000) <= 4
 }
 
 test "rocking between two leans never earns 10% more than the best steady lean" (
