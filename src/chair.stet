@@ -145,6 +145,13 @@ pub fn Chair.best_lean(self) -> Lean {
   best
 }
 
+pub fn Chair.best_kg(self) -> Size {
+  claim every lean in -3..=3 { @limit_kg(lean) <= result }
+  claim any lean in -3..=3 { @limit_kg(lean) == result }
+
+  @limit_kg(@best_lean())
+}
+
 // Returns how far the sitter sinks while every joint is firm, in centimeters.
 pub fn Chair.firm_give(self, lean: Lean, load: Grams) -> F64 {
   @responses[lean + max_lean].give * kilograms(load)

@@ -63,13 +63,6 @@ pub fn show_notice(needed: (Int, Int), size: (Int, Int), is_asking: Bool) {
   )
 }
 
-fn best_kg(chair: Chair) -> Size {
-  claim every lean in -3..=3 { chair.limit_kg(lean) <= result }
-  claim any lean in -3..=3 { chair.limit_kg(lean) == result }
-
-  chair.limit_kg(chair.best_lean())
-}
-
 fn show_result(chair: Chair, outcome: Outcome) {
   sale = match outcome {
     :rated(0) => run(" unsold", palette.danger)
@@ -80,7 +73,7 @@ fn show_result(chair: Chair, outcome: Outcome) {
   line([
     run(chair.design.title.pad_end(17)),
     run(verdict.weakness(chair).pad_end(42)),
-    run(verdict.limit_text(best_kg(chair)).pad_start(5) + "  "),
+    run(verdict.limit_text(chair.best_kg()).pad_start(5) + "  "),
     sale,
   ])
 }
@@ -96,7 +89,7 @@ table remark(percent: Int) -> Str {
 
 pub fn show_report(app: App) {
   takings = app.shift.takings()
-  percent = 100 * takings / app.shift.chairs.sum(chair => best_kg(chair))
+  percent = 100 * takings / app.shift.total_limit
   page("End of shift {app.seed}", () => {
     ui.label("")
     ui.label("Chair".pad_end(17) + "Weakness".pad_end(42) + "Limit     Sold", style: palette.faint)

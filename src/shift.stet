@@ -19,6 +19,8 @@ pub type Stage = arriving | testing | verdict | leaving | over
 pub type Shift {
   // All of the chairs are made before the shift starts.
   pub readonly chairs: List<Chair>,
+  // The sum of their best limits, which is too slow to work out for every frame.
+  pub readonly total_limit: Size,
   // One for each chair that has been tested, in order.
   pub readonly outcomes: List<Outcome> = [],
   pub readonly trial: Trial,
@@ -28,6 +30,7 @@ pub type Shift {
   pub readonly position: Size = 0,
 }
   claim @position < @chairs.size and identical(@trial.chair, @chairs[@position])
+  claim @total_limit == @chairs.sum(chair => chair.best_kg())
 
   // Each chair gets one outcome, when its trial ends, and the shift ends after the last chair's.
   claim if @stage is :arriving | :testing {
@@ -76,7 +79,7 @@ pub fn Shift.new(seed: u64) -> Shift {
 pub fn Shift.of(take chairs: List<Chair>) -> Shift {
   require not chairs.is_empty()
 
-  Shift { trial: Trial(chairs[0]), chairs }
+  Shift { trial: Trial(chairs[0]), total_limit: chairs.sum(chair => chair.best_kg()), chairs }
 }
 
 // A chair sells for a dollar a kilogram.

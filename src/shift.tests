@@ -64,3 +64,8 @@ test "every design comes up once before any comes up again" (seed: u64) {
   designs = Shift(seed).chairs.map(made => made.design)
   expect Set.of(designs[..6]).size == 6 and designs[6] != designs[7]
 }
+
+test "a shift adds up the best limits of its chairs" {
+  totals = [1, 2, 3, 4, 5, 10].map(seed => Shift(u64(seed)).total_limit)
+  expect totals == [1436, 1364, 1380, 1558, 1414, 997]
+}
