@@ -18,10 +18,11 @@ pub fn lean_name(lean: Lean) -> Text {
   if lean > 0 { "forward {lean}" } else if lean < 0 { "back {-lean}" } else { "upright" }
 }
 
-// Has a mark for each chair of the shift: unsold, sold, wrecked, at the machine or still to come.
+// Has a mark for each chair of the shift: unsold or abandoned, sold, wrecked, at the machine or
+// still to come.
 fn belt_marks(shift: Shift) -> List<Run> {
   List.filled_by(shift.chairs.size, at => match shift.outcomes.get(at) {
-    some(:rated(0)) => run("- ", palette.danger)
+    some(:rated(0) | :abandoned) => run("- ", palette.danger)
     some(:rated(_)) => run("$ ", palette.good)
     some(:wrecked(_)) => run("x ", palette.danger)
     none => run("h ", if at == shift.position { palette.strong } else { palette.faint })

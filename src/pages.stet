@@ -65,16 +65,17 @@ pub fn show_notice(needed: (Int, Int), size: (Int, Int), is_asking: Bool) {
 
 fn show_result(chair: Chair, outcome: Outcome) {
   sale = match outcome {
-    :rated(0) => run(" unsold", palette.danger)
-    :rated(_) => run("${price(outcome)}".pad_start(7), palette.good)
+    :rated(0) => run("unsold", palette.danger)
+    :rated(_) => run("${price(outcome)}", palette.good)
     :wrecked(_) => run("wrecked", palette.danger)
+    :abandoned => run("abandoned", palette.danger)
   }
 
   line([
     run(chair.design.title.pad_end(17)),
     run(verdict.weakness(chair).pad_end(42)),
-    run(verdict.limit_text(chair.best_kg()).pad_start(5) + "  "),
-    sale,
+    run(verdict.limit_text(chair.best_kg()).pad_start(5) + " "),
+    run(sale.text.pad_start(8), sale.style),
   ])
 }
 

@@ -36,7 +36,13 @@ pub type Shift {
   claim if @stage is :arriving | :testing {
     @outcomes.size == @position and @trial.outcome is none
   } else {
-    @outcomes.size == @position + 1 and @trial.outcome == @outcomes[@position]
+    @outcomes.size == @position + 1
+  }
+
+  // The verdict is that outcome. Only a shift that's resumed at its end has no trial to show for
+  // it.
+  claim if @stage is :verdict | :leaving or (@stage is :over and @trial.outcome is not none) {
+    @trial.outcome == @outcomes[@position]
   }
   claim if @stage is :over { @outcomes.size == @chairs.size }
 
@@ -82,11 +88,47 @@ pub fn Shift.of(take chairs: List<Chair>) -> Shift {
   Shift { trial: Trial(chairs[0]), total_limit: chairs.sum(chair => chair.best_kg()), chairs }
 }
 
+// All that's kept of a shift when the program ends. `owes_verdict` says that the last of these
+// chairs was abandoned, and that the player has yet to be shown so.
+pub data Bookmark { outcomes: List<Outcome> = [], owes_verdict: Bool = false }
+  where outcomes.size <= chairs_per_shift and (not owes_verdict or outcomes.last() == :abandoned)
+
+// Whether the chair at the machine would be abandoned if the program ended now.
+pub fn Shift.is_chair_at_stake(self) -> Bool { @stage is :testing and @trial.has_had_load() }
+
+// A program can be killed without warning, so a chair that's at stake is marked as abandoned
+// already. Its real outcome takes the place of that.
+pub fn Shift.bookmark(self) -> Bookmark {
+  if @is_chair_at_stake() {
+    return Bookmark { outcomes: @outcomes + [:abandoned], owes_verdict: true }
+  }
+
+  // Ticks pass only while the machine is on the screen.
+  is_unseen = @stage is :verdict and @stage_ticks == 0
+  Bookmark { outcomes: @outcomes, owes_verdict: is_unseen and @trial.outcome == :abandoned }
+}
+
+pub fn Shift.resume(seed: u64, bookmark: Bookmark) -> Shift {
+  fresh = Shift(seed)
+  done = bookmark.outcomes.size
+  (position, stage) = if bookmark.owes_verdict {
+    (done - 1, Stage.verdict)
+  } else if done == fresh.chairs.size {
+    (done - 1, Stage.over)
+  } else {
+    (done, Stage.arriving)
+  }
+
+  chair = fresh.chairs[position]
+  trial = if stage is :verdict { Trial.abandoned(chair) } else { Trial(chair) }
+  Shift { ..fresh, outcomes: bookmark.outcomes, trial, stage, position }
+}
+
 // A chair sells for a dollar a kilogram.
 pub fn price(outcome: Outcome) -> Size {
   match outcome {
     :rated(kg) => kg
-    :wrecked(_) => 0
+    :wrecked(_) | :abandoned => 0
   }
 }
 

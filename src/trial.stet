@@ -7,8 +7,9 @@ import ./rating { Record }
 // How long the belt waits for a chair.
 pub const ticks_allowed = 30 * ticks_per_second
 
-// `rated` holds kilograms, and `wrecked` the joint that broke.
-pub type Outcome = rated(Size) | wrecked(Size)
+// `rated` holds kilograms, and `wrecked` the joint that broke. A chair is `abandoned` if the
+// program ended after it had been loaded.
+pub type Outcome = rated(Size) | wrecked(Size) | abandoned
 
 pub type Command = drive(Drive) | lean_forward | lean_back
 
@@ -70,6 +71,9 @@ pub fn Trial.new(take chair: Chair) -> Trial {
   Trial { chair, ram: Ram.new(), joints, record: Record.new() }
 }
 
+// Stands in for a trial that the player left, of which nothing else was kept.
+pub fn Trial.abandoned(take chair: Chair) -> Trial { Trial { ..Trial(chair), outcome: :abandoned } }
+
 // Whether no time has passed since `before`, so that only the ram's orders can differ.
 pub spec fn Trial.is_same_tick(self, before: Trial) -> Bool {
   identical(@chair, before.chair)
@@ -94,6 +98,8 @@ pub spec fn Trial.is_next_tick(self, before: Trial) -> Bool {
 }
 
 pub fn Trial.ticks_left(self) -> Size { max(ticks_allowed - @readings.size, 0) }
+
+pub fn Trial.has_had_load(self) -> Bool { @readings.any(reading => reading.load > 0) }
 
 pub fn Trial.softnesses(self) -> List<Softness> { @joints.map(joint => joint.softness) }
 

@@ -218,6 +218,7 @@ test "however it's played, a chair leaves in time, and warns before it breaks" (
   trial.wait(700 - trial.readings.size)
   match trial.outcome else panic("it's still under the ram") {
     :rated(kg) => expect kg == trial.record.rating
+    :abandoned => panic("nobody left it")
     :wrecked(_) => {
       expect trial.readings.last_items(25).count(reading => reading.is_soft) == 25
       expect trial.give() >= 1.44 * trial.chair.firm_give(trial.ram.lean, trial.ram.load)

@@ -29,17 +29,22 @@ fn headline(trial: Trial, outcome: Outcome) -> List<Run> {
       run(" The {trial.chair.frame.junctions[at].name} gave way"),
       run(" at {whole_kg(trial.ram.load)} kg (lean: {lean_name(trial.ram.lean)})."),
     ]
+    :abandoned => [
+      run(" ABANDONED ", palette.alarm),
+      run(" You abandoned this chair after loading it, so it earns nothing."),
+    ]
   }
 }
 
-// The lean that the ram ended at is in brackets.
+// The lean that the ram ended at is in brackets, though an abandoned chair's isn't known.
 fn limits(trial: Trial) -> List<Run> {
   best = trial.chair.best_lean()
   var runs: List<Run> = [run(" Limit at each lean:  back ")]
   for lean in -max_lean..=max_lean {
     kg = limit_text(trial.chair.limit_kg(lean))
     style = if lean == best { palette.good } else { palette.plain }
-    runs.push(run(if lean == trial.ram.lean { "[{kg}]" } else { " {kg} " }, style))
+    is_last_lean = lean == trial.ram.lean and trial.outcome != :abandoned
+    runs.push(run(if is_last_lean { "[{kg}]" } else { " {kg} " }, style))
   }
 
   runs + [run(" forward")]

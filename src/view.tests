@@ -768,3 +768,14 @@ test "any keys can be played on a screen of any size" (
 
   expect not game.session.has_quit()
 }
+
+test "an abandoned chair's verdict has its weakness and limits, and the header marks it" {
+  bookmark = shift.Bookmark { outcomes: [:rated(84), :abandoned], owes_verdict: true }
+  rows = styled_screen(Shift.resume(1, bookmark)).map(runs => runs.map(run => run.text).join(""))
+  expect rows[0].trim().ends_with(" $ - h h h h h h   Takings $84")
+  expect rows[20..23].map(row => row.words().list().join(" ")) == [
+    "ABANDONED You abandoned this chair after loading it, so it earns nothing.",
+    "Its weakness was a loose tenon at the foot of the post.",
+    "Limit at each lean: back 55 63 73 87 107 140 156 forward",
+  ]
+}
