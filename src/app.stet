@@ -1,5 +1,6 @@
 // The state of the whole program. This module knows nothing about the screen.
-import ./shift { Shift }
+import ./career { Career, Settlement }
+import ./shift { Bookmark, Shift }
 import ./trial { Command }
 
 // The instructions are shown at the opening and during a pause. `asking` is a pause in which the
@@ -14,6 +15,8 @@ pub type App {
   pub readonly has_room: Bool = true,
   // The highest takings of the shifts before this one.
   pub readonly earlier_best: Int? = none,
+  // The career as it stood before this shift, if one is being played.
+  pub readonly career: Career? = none,
 }
   claim @shift.chairs.size == 8
 
@@ -25,10 +28,50 @@ pub type App {
 
   // Nothing has been played at the opening, so there's nothing to lose by quitting there.
   claim if @mode is :opening {
-    @shift.position == 0 and @shift.stage is :arriving and @shift.stage_ticks == 0
+    @shift.stage is not :testing
+      and @shift.stage_ticks == 0
+      and (@career is not none or (@shift.position == 0 and @shift.stage is :arriving))
   }
 
+// All that's kept of a career between runs.
+pub data Progress {
+  seed: u64,
+  career: Career = Career(),
+  bookmark: Bookmark = Bookmark {},
+  earlier_best: Int? = none,
+}
+
 pub fn App.new(seed: u64) -> App { App { seed, shift: Shift(seed) } }
+
+pub fn App.resume(progress: Progress) -> App {
+  App {
+    seed: progress.seed,
+    shift: Shift.resume(progress.seed, progress.bookmark),
+    earlier_best: progress.earlier_best,
+    career: progress.career,
+  }
+}
+
+// Returns what the player would come back to if the program ended now, or none outside a career.
+pub fn App.progress(self) -> Progress? {
+  Progress {
+    seed: @seed,
+    career: try @career,
+    bookmark: @shift.bookmark(),
+    earlier_best: @earlier_best,
+  }
+}
+
+pub fn App.quota(self) -> Size? { (try @career).day.quota(@shift.total_limit) }
+
+// Returns none until a career's shift is over.
+pub fn App.settlement(self) -> Settlement? {
+  if @shift.stage is not :over { return none }
+  (try @career).settle(try @quota(), @shift.takings())
+}
+
+// Returns the career that the next shift would start from.
+pub fn App.next_career(self) -> Career? { (try @career).next(try @quota(), @shift.takings()) }
 
 pub fn App.is_running(self) -> Bool { @mode is :playing and @shift.stage is not :over }
 
@@ -88,6 +131,7 @@ pub fn App.start_next_shift(edit self) {
   }
 
   if not @shows_report() { return }
+  @career = @next_career()
   @earlier_best = max(@earlier_best else 0, @shift.takings())
   @seed = @seed +% 1
   @shift = Shift(@seed)

@@ -1,0 +1,126 @@
+import ./career { Day }
+import ./player { come_back, move_on, start_career, take_in_all }
+import ./trial { Outcome }
+
+test "a week of perfect sales scores $1226, and the next week starts afresh" {
+  var app = start_career(1)
+  for at, (quota, till) in [(550, 443), (750, 750), (950, 965), (1200, 1144), (1250, 1226)] {
+    expect app.seed == u64(1 + at) and app.career?.day == Day.all[at]
+    expect app.quota() == Size(quota) and app.settlement() is none
+    take_in_all(edit app, app.shift.total_limit)
+    expect app.settlement()?.till == Size(till)
+    app.start_next_shift()
+  }
+
+  app = come_back(app)
+  expect app.seed == 6 and app.quota() == 550 and app.earlier_best == 1558
+  expect app.career is some(now) and now.day is :monday and now.till == 0 and now.best_week == 1226
+}
+
+test "every quota can be met, since every chair can be sold for its best limit" (seed: u64) {
+  var app = start_career(seed)
+  take_in_all(edit app, app.shift.total_limit)
+  expect Day.all.all(day => day.quota(app.shift.total_limit) <= app.shift.takings())
+}
+
+test "a shift is settled once, however often the player comes back to its report" {
+  var app = start_career(1)
+  take_in_all(edit app, 705)
+  for _ in 0..3 {
+    app = come_back(app)
+    app.start_next_shift()
+    expect app.mode is :opening
+    app.confirm()
+    expect app.shows_report() and app.seed == 1 and app.settlement()?.till == 77
+  }
+
+  app.start_next_shift()
+  app.start_next_shift()
+  expect app.seed == 2 and come_back(app).career?.till == 77
+}
+
+// A career by the rules alone. `outcomes` has those of this shift that the player could know.
+type Model {
+  seed: u64,
+  day: Int = 0,
+  till: Int = 0,
+  best_week: Int? = none,
+  outcomes: List<Outcome> = [],
+  loaded_chairs: Set<Int> = Set(),
+}
+
+fn Model.watch(edit self, app: App) {
+  if app.shift.trial.ram.load > 0 { @loaded_chairs.add(app.shift.position) }
+  if app.shift.trial.outcome is some(outcome) and @outcomes.size == app.shift.position {
+    @outcomes.push(outcome)
+  }
+}
+
+fn Model.leave(edit self) {
+  if @loaded_chairs.has(@outcomes.size) { @outcomes.push(:abandoned) }
+}
+
+fn Model.start_next_shift(edit self) {
+  limits = Shift(@seed).chairs.sum(chair => chair.limit_kg(chair.best_lean()))
+  var quota = 0
+  while 100 * (quota + 50) <= [40, 55, 70, 80, 90][@day] * limits { quota += 50 }
+  takings = @outcomes.sum(outcome => if outcome is :rated(kg) { kg } else { 0 })
+  @till += if takings > quota { (takings - quota) / 2 } else { takings - quota }
+  @day += 1
+  if @day == 5 and @till >= 0 { @best_week = max(@best_week else 0, @till) }
+  if @day == 5 or @till < 0 { (@day, @till) = (0, 0) }
+  (@seed, @outcomes, @loaded_chairs) = (@seed +% 1, [], Set())
+}
+
+// `sell_well` sells up to 32 chairs at their limits, so that weeks get finished.
+type Step = order(Command) | press | wait(u8) | enter | pause | next | leave | sell_well(u8)
+
+fn sell_well(edit app: App, edit model: Model) {
+  if app.mode is not :playing { app.confirm() }
+  if app.shift.stage is :verdict | :leaving { move_on(edit app) }
+  if app.shift.stage is not :arriving { return }
+  player.sell(edit app, app.shift.trial.chair.best_kg())
+  model.watch(app)
+}
+
+fn take_step(edit app: App, edit model: Model, step: Step) {
+  match step {
+    :order(command) => app.obey(command)
+    :press => {
+      app.obey(:drive(:press))
+      take_step(edit app, edit model, :wait(17))
+    }
+    :wait(ticks) => for _ in 0..ticks {
+      app.tick()
+      model.watch(app)
+    }
+    :enter => app.confirm()
+    :pause => app.toggle_pause()
+    :next => {
+      if app.shows_report() { model.start_next_shift() }
+      app.start_next_shift()
+    }
+    :leave => {
+      model.leave()
+      app = come_back(app)
+    }
+    :sell_well(chairs) => for _ in 0..=Int(chairs) % 32 {
+      if app.shows_report() { take_step(edit app, edit model, :next) }
+      sell_well(edit app, edit model)
+    }
+  }
+}
+
+test "however it's played and left, a career follows the model" (seed: u64, steps: List<Step>) {
+  var app = start_career(seed), model = Model { seed }
+  for step in steps.first_items(32) {
+    take_step(edit app, edit model, step)
+    now = app.career else panic("it's a career")
+    expect app.seed == model.seed and app.shift.outcomes == model.outcomes
+    expect Int(now.day) == model.day and now.till == model.till
+    expect now.best_week.map(score => Int(score)) == model.best_week
+
+    // No chair that has been loaded comes back for another go.
+    if app.shift.stage is :arriving { expect not model.loaded_chairs.has(app.shift.position) }
+  }
+}

@@ -1,0 +1,56 @@
+// A player for the tests of a career, who has only the orders that the keys give.
+import ./app { App, Progress }
+
+pub fn wait(edit app: App, ticks: Int) {
+  for _ in 0..ticks { app.tick() }
+}
+
+// Leans the way that suits the next chair best, and has it rated at just this load.
+pub fn earn_rating(edit app: App, kg: Int) {
+  lean = app.shift.trial.chair.best_lean()
+  for _ in 0..lean.abs() {
+    app.obey(if lean > 0 { :lean_forward } else { :lean_back })
+  }
+
+  while app.shift.stage is :arriving or app.shift.trial.ram.lean != lean { app.tick() }
+  while app.shift.stage is :testing and app.shift.trial.record.rating < kg {
+    var pressed = copy app.shift.trial.ram
+    pressed.drive = :press
+    pressed.tick()
+    app.obey(:drive(if pressed.resting_load() < (kg + 1) * 1000 { :press } else { :hold }))
+    app.tick()
+  }
+}
+
+// Sells the next chair for this much, and stops at its verdict.
+pub fn sell(edit app: App, dollars: Int) {
+  earn_rating(edit app, dollars)
+  app.confirm()
+  while app.shift.stage is :testing { app.tick() }
+}
+
+pub fn move_on(edit app: App) {
+  wait(edit app, 20)
+  app.confirm()
+  while app.shift.stage is :leaving { app.tick() }
+}
+
+// Sells each chair for its best limit until the takings come to this, and leaves the rest unsold.
+pub fn take_in_all(edit app: App, dollars: Int) {
+  while app.shift.stage is not :over {
+    sell(edit app, min(app.shift.trial.chair.best_kg(), dollars - app.shift.takings()))
+    move_on(edit app)
+  }
+
+  expect app.shift.takings() == dollars
+}
+
+// Returns the app that the player would come back to.
+pub fn come_back(app: App) -> App { App.resume(app.progress() else panic("it's not a career")) }
+
+// Starts a career, and gets past its instructions.
+pub fn start_career(seed: u64) -> App {
+  var app = App.resume(Progress { seed })
+  app.confirm()
+  app
+}
