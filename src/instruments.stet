@@ -29,14 +29,17 @@ fn belt_marks(shift: Shift) -> List<Run> {
   })
 }
 
-pub fn show_header(shift: Shift) {
+pub fn show_header(shift: Shift, quota: Size?) {
+  target = if quota is some(dollars) { "of ${dollars} quota " } else { "" }
   ui.row(() => {
     line([
       run(" Chair {shift.position + 1} of {shift.chairs.size}  "),
       run(shift.trial.chair.design.title, palette.strong),
     ])
     ui.spacer()
-    line(belt_marks(shift) + [run("  Takings "), run("${shift.takings()} ", palette.good)])
+    line(
+      belt_marks(shift) + [run("  Takings "), run("${shift.takings()} ", palette.good), run(target)]
+    )
   })
 }
 

@@ -2,6 +2,7 @@
 // that's too small, and the report at the end of a shift.
 import extra/term_ui as ui
 import ./app { App }
+import ./career { Career, Settlement }
 import ./chair { Chair }
 import ./instruments { line, run }
 import ./palette
@@ -10,7 +11,15 @@ import ./shift { price }
 import ./trial { Outcome }
 import ./verdict
 
-const question = "Quit, and give up this shift?"
+fn question(app: App) -> Str {
+  if app.career is none {
+    "Quit, and give up this shift?"
+  } else if app.shift.is_chair_at_stake() {
+    "Quit? This chair will be lost."
+  } else {
+    "Quit? Nothing will be lost."
+  }
+}
 
 fn page(title: Str, children: fn()) {
   ui.overlay(:center, width: :fixed(78), children: () => {
@@ -22,8 +31,31 @@ fn show_key(keys: Str, meaning: Str) {
   line([run("  {keys.pad_end(14)}", palette.machine), run(meaning)])
 }
 
-pub fn show_instructions(seed: u64) {
-  page("The Chair Testing Machine: shift {seed}", () => {
+fn best_week_text(score: Size?) -> Text {
+  if score is some(dollars) { "Best week ${dollars}" } else { "No best week yet" }
+}
+
+fn explain_career(app: App) {
+  (some(career), some(quota)) = (app.career, app.quota()) else return
+  (till, best_week) = match app.settlement() {
+    some(settled) => (settled.till, settled.best_week)
+    none => (career.till, career.best_week)
+  }
+
+  ui.label(
+    "{career.day.title}   Quota ${quota}   Till ${till}   {best_week_text(best_week)}",
+    style: palette.strong,
+  )
+
+  ui.label("Half of any takings over the quota goes into the till. A shortfall comes")
+  ui.label("out of it, and if it can't cover that, you're sacked. Friday's till is")
+  ui.label("your week's score. The game saves itself, but if you leave a chair that")
+  ui.label("has had any load, it earns nothing.")
+  ui.label("")
+}
+
+pub fn show_instructions(app: App) {
+  page("The Chair Testing Machine: shift {app.seed}", () => {
     ui.label("")
     ui.label("Every chair on the belt has a hidden weak joint. It sells for the most")
     ui.label("weight that it holds for {count_seconds} seconds, and wreckage sells for nothing.")
@@ -38,25 +70,26 @@ pub fn show_instructions(seed: u64) {
     ui.label("A brittle one goes at 45% over the line, and a loose one lasts until 90%.")
     ui.label("The ram is heavy: at full speed, it adds 15 kg before it can stop.")
     ui.label("")
+    explain_career(app)
     ui.label("Enter play  P pause  Q quit", style: palette.strong, align: :center)
   })
 }
 
-pub fn show_question() {
+pub fn show_question(app: App) {
   page("Paused", () => {
     ui.label("")
-    ui.label(question, align: :center)
+    ui.label(question(app), align: :center)
     ui.label("")
     ui.label("Y quit  Enter or P play on", style: palette.strong, align: :center)
   })
 }
 
 // What matters most comes first, since the rest may not fit.
-pub fn show_notice(needed: (Int, Int), size: (Int, Int), is_asking: Bool) {
+pub fn show_notice(app: App, needed: (Int, Int), size: (Int, Int)) {
   sizes = "Needs {needed.0} by {needed.1}, has {size.0} by {size.1}."
   ui.text(
-    if is_asking {
-      "{question} Y quits, Enter or P doesn't.\n{sizes}"
+    if app.mode is :asking {
+      "{question(app)} Y quits, Enter or P doesn't.\n{sizes}"
     } else {
       "{sizes}\nEnlarge the terminal, or press Q to quit."
     }
@@ -88,6 +121,32 @@ table remark(percent: Int) -> Str {
   else   => "You have the finest seat in the business."
 }
 
+fn till_movement(before: Career, settled: Settlement, shortfall: Int) -> Text {
+  if settled.standing is :sacked {
+    "The till can't cover the ${shortfall} shortfall."
+  } else if shortfall > 0 {
+    "${before.till - settled.till} comes out of the till."
+  } else {
+    "${settled.till - before.till} goes into the till."
+  }
+}
+
+fn show_settlement(app: App) {
+  (some(career), some(quota), some(settled)) =
+    (app.career, app.quota(), app.settlement()) else return
+  movement = till_movement(career, settled, quota - app.shift.takings())
+  ui.label("{career.day.title}'s quota was ${quota}. {movement}")
+  ui.label("Till ${settled.till}   {best_week_text(settled.best_week)}", style: palette.strong)
+  match settled.standing {
+    :working => {}
+    :sacked => ui.label("You're sacked! The week is over, with no score.", style: palette.danger)
+    :week_finished =>
+      ui.label("You've finished the week, with a score of ${settled.till}.", style: palette.good)
+  }
+
+  ui.label("")
+}
+
 pub fn show_report(app: App) {
   takings = app.shift.takings()
   percent = 100 * takings / app.shift.total_limit
@@ -105,6 +164,13 @@ pub fn show_report(app: App) {
     }
 
     ui.label("")
-    ui.label("N next shift  Q quit", style: palette.strong, align: :center)
+    show_settlement(app)
+    next = if app.next_career() is some(career) {
+      "starts {career.day.title}, shift {app.seed +% 1}"
+    } else {
+      "next shift"
+    }
+
+    ui.label("N {next}  Q quit", style: palette.strong, align: :center)
   })
 }

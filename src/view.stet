@@ -47,8 +47,8 @@ fn handle_keys(edit app: App) {
   })
 }
 
-fn show_machine(shift: Shift, columns: Size) {
-  instruments.show_header(shift)
+fn show_machine(shift: Shift, quota: Size?, columns: Size) {
+  instruments.show_header(shift, quota)
   ui.row(height: :fill, gap: 1, padding: (1, 0), () => {
     ui.canvas(width: :weighted(5), draw: (edit screen) => scene.draw(edit screen, shift))
     ui.canvas(width: :weighted(4), draw: (edit screen) => graph.draw(edit screen, shift.trial))
@@ -91,10 +91,10 @@ pub fn show(edit app: App, size: (Int, Int)) {
   if app.is_running() and ui.every("tick", tick_length) { app.tick() }
 
   match app.mode {
-    _ if not app.has_room => pages.show_notice(needed_size, size, app.mode is :asking)
-    :opening | :paused => pages.show_instructions(app.seed)
-    :asking => pages.show_question()
+    _ if not app.has_room => pages.show_notice(app, needed_size, size)
+    :opening | :paused => pages.show_instructions(app)
+    :asking => pages.show_question(app)
     :playing if app.shows_report() => pages.show_report(app)
-    :playing => ui.with_size((columns, _) => show_machine(app.shift, columns))
+    :playing => ui.with_size((columns, _) => show_machine(app.shift, app.quota(), columns))
   }
 }
