@@ -1,4 +1,5 @@
 // The state of the whole program. This module knows nothing about the screen.
+import bytes { Bytes }
 import ./career { Career, Settlement }
 import ./shift { Bookmark, Shift }
 import ./trial { Command }
@@ -40,6 +41,8 @@ pub data Progress {
   bookmark: Bookmark = Bookmark {},
   earlier_best: Int? = none,
 }
+
+pub Progress is Bytes { is_saved = true }
 
 pub fn App.new(seed: u64) -> App { App { seed, shift: Shift(seed) } }
 

@@ -1,4 +1,5 @@
 // A week at the factory: each day's quota, and what a shift's takings do to the till.
+import bytes { Bytes }
 
 // `percent` is the share of the chairs' limits that the day's quota asks for.
 pub table Day | title: Str  | percent: Int {
@@ -30,6 +31,8 @@ pub type Career {
   pub readonly best_week: Size? = none,
 }
   claim if @day is :monday { @till == 0 }
+
+pub Career is Bytes
 
 pub fn Career.new() -> Career { Career {} }
 

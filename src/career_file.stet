@@ -1,0 +1,84 @@
+// Keeps a career in a file, which only one game may have open.
+//
+// The file is one disk sector, and a save overwrites it in a single write, which neither a kill nor
+// a power cut can split. `io.save` would put a new file at that name, and leave the lock behind on
+// the old one.
+import bytes
+import crc { crc32 }
+import io
+import ./app { Progress }
+
+// The file has the heading, the progress, zeros, and then a checksum of all of those.
+const heading = "The Chair Testing Machine: a career\n"
+const file_size = 512
+const checksum_at = file_size - 4
+
+pub table Problem | message: LogLine {
+  not_a_career    | "it isn't a career"
+  damaged         | "it's damaged"
+  in_use          | "it's in use by another game"
+  replaced        | "it was replaced during play"
+}
+
+fn encode(progress: Progress) -> List<u8> {
+  var contents = concat([heading, bytes.encode(progress)])
+  if contents.size > checksum_at { panic("a career fits in one sector") }
+  contents.grow_to(checksum_at, 0)
+  contents.put_be32(crc32(0, contents))
+  contents
+}
+
+fn decode(contents: [u8]) -> Progress {
+  if not contents.starts_with(heading) { fail Problem.not_a_career }
+  if contents.size != file_size or contents.be32(checksum_at) != crc32(0, contents[..checksum_at]) {
+    fail Problem.damaged
+  }
+
+  var at = heading.size
+  bytes.try_decode_at<Progress>(contents[..checksum_at], edit at) else fail Problem.damaged
+}
+
+// Reads just enough to tell whether the file is too long.
+fn read_start(file: io.File) -> List<u8> {
+  stat = file.stat()
+  if stat.kind is not :file { fail Problem.not_a_career }
+  file.read_exact(0, min(stat.size, file_size + 1)) else fail file.error(:changed)
+}
+
+// `locked` keeps other games out until it's dropped.
+pub type CareerFile { path: Path, locked: io.File }
+
+// Fails if anything has that name already.
+pub fn create(path: Path, progress: Progress) { io.save_new(path, encode(progress), wait: 0s) }
+
+pub fn open(path: Path) -> (CareerFile, Progress) {
+  locked = io.open_to_write(path, create: false)
+  locked.lock(0s) catch io.Error { reason: :busy, .. } { fail Problem.in_use }
+  progress = decode(read_start(locked))
+  file = CareerFile { path, locked }
+
+  // This shows that saving works, and syncs anything that a killed game wrote but didn't sync.
+  file.save(progress)
+  (file, progress)
+}
+
+// The progress is on the disk when this returns. If it fails, the file keeps the last good save.
+pub fn CareerFile.save(self, progress: Progress) {
+  // Writing through `locked` would succeed even if the file had been removed.
+  file = io.open_to_write(@path, create: false)
+  if not file.stat().is_same_file(@locked.stat()) { fail Problem.replaced }
+  last_good = read_start(file)
+  if last_good.size != file_size { fail Problem.replaced }
+
+  overwrite(file, encode(progress)) catch e {
+    // Some of it may have been written, so put that back, by a handle that hasn't failed. The
+    // first failure is the one to report.
+    overwrite(@locked, last_good) catch _ {}
+    fail e
+  }
+}
+
+fn overwrite(file: io.File, contents: [u8]) {
+  file.write_at(0, contents)
+  file.sync()
+}
