@@ -27,7 +27,9 @@ fn run_on_screen(edit app: App) -> ui.Ending {
   (ending, received) = terminal.full_screen(time_to_stop, screen => with ScreenIo = screen.io() {
     options = ui.Options { uses_mouse: false }
     ui.run(edit app, options, (edit draft, edit provider) => with ui.View = edit provider {
-      view.show(edit draft, ScreenIo.size())
+      size = ScreenIo.size()
+      view.update(edit draft, size)
+      view.draw(draft, size)
     })
   })
 

@@ -72,7 +72,7 @@ fn show_machine(shift: Shift, quota: Size?, columns: Size) {
 // This runs again after every key or timer, so change the state only inside a handler, or in a way
 // that can be repeated. `size` is the terminal's own, since the one from `ui.with_size` is still
 // the old one for a tick that falls due at a resize.
-pub fn show(edit app: App, size: (Int, Int)) {
+pub fn update(edit app: App, size: (Int, Int)) {
   // The game moves on by one tick at most, and only when a timer of 50 ms has gone off.
   claim before App.tick(_) { ui.every(_, 50ms) returned true }
   claim App.tick.calls.size <= 1
@@ -89,7 +89,9 @@ pub fn show(edit app: App, size: (Int, Int)) {
   app.set_room(size.0 >= needed_size.0 and size.1 >= needed_size.1)
   handle_keys(edit app)
   if app.is_running() and ui.every("tick", tick_length) { app.tick() }
+}
 
+pub fn draw(app: App, size: (Int, Int)) {
   match app.mode {
     _ if not app.has_room => pages.show_notice(app, needed_size, size)
     :opening | :paused => pages.show_instructions(app)

@@ -28,7 +28,12 @@ fn Game.new(seed: u64) -> Game {
 fn Game.picture(edit self) -> Text { @screen().lines()[1..19].join("\n") }
 
 fn Game.screen(edit self) -> Text {
-  @session.render((edit provider) => with ui.View = edit provider { show(edit @app, @size) }).text()
+  @session
+    .render((edit provider) => with ui.View = edit provider {
+      update(edit @app, @size)
+      draw(@app, @size)
+    })
+    .text()
 }
 
 // Types the keys, and then lets some ticks pass.
