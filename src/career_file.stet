@@ -14,10 +14,15 @@ const file_size = 512
 const checksum_at = file_size - 4
 
 pub table Problem | message: LogLine {
-  not_a_career    | "it isn't a career"
-  damaged         | "it's damaged"
-  in_use          | "it's in use by another game"
-  replaced        | "it was replaced during play"
+  not_a_career    | "the file isn't a career"
+  damaged         | "the file is damaged"
+  in_use          | "the file is in use by another game"
+  already_started | "the file exists already, and --seed is only for a new career"
+  replaced        | "the file has been replaced"
+}
+
+pub Problem is Shown {
+  fn text(self) -> LogLine { @message }
 }
 
 fn encode(progress: Progress) -> List<u8> {

@@ -1,4 +1,4 @@
-// chairs [--seed N]
+// chairs [--seed N] [--career FILE]
 //
 // Plays The Chair Testing Machine on the terminal until the player quits.
 import cli
@@ -6,15 +6,17 @@ import io
 import screen_io { ScreenIo }
 import terminal
 import extra/term_ui as ui
-import ./app { App }
+import ./app { App, Progress }
+import ./career_file { CareerFile }
 import ./view
 
 // Lower a mechanical sitter onto flawed chairs, and back off just before they break.
 data Options {
-  seed: u64?,  // play the shift with this number, which always has the same chairs
+  seed: u64?,         // play the shift with this number, which always has the same chairs
+  career: cli.File?,  // start a career that's saved in this file, or carry on with it
 }
 
-Options is cli.Cli { seed as "--seed N" }
+Options is cli.Cli { seed as "--seed N", career as "--career FILE" }
 
 // A random shift gets a number that's short enough to pass on to a friend.
 const random_shifts = 1_000_000
@@ -22,29 +24,82 @@ const random_shifts = 1_000_000
 // How long the program has to finish after a signal such as SIGTERM.
 const time_to_stop = 5s
 
+type Failure { message: LogLine }
+
+// `saved` is what the career's file holds, and `failure` is why a save has ended the game.
+type State { app: App, saved: Progress?, failure: Failure? = none }
+
+fn first_seed(options: Options) -> u64 { options.seed else u64(Random.below(random_shifts)) }
+
+fn open_career(path: Path, options: Options) -> (CareerFile, Progress) {
+  if io.exists(path) {
+    if options.seed is not none { fail career_file.Problem.already_started }
+  } else {
+    // A file that was left by a failed start would refuse the same --seed at the next try.
+    if not Terminal.is_terminal(:input) or not Terminal.is_terminal(:output) {
+      fail terminal.NoTerminal {}
+    }
+
+    career_file.create(path, Progress { seed: first_seed(options) })
+  }
+
+  career_file.open(path)
+}
+
+fn save_changes(edit state: State, file: CareerFile) {
+  progress = state.app.progress() else panic("a file is only opened for a career")
+  if state.saved == progress { return }
+
+  // A signal mustn't cut a save short.
+  as_cleanup(() => file.save(progress))
+  state.saved = progress
+}
+
+// Nothing is drawn until it has been saved.
+fn show(edit state: State, file: CareerFile?) {
+  if state.failure is not none { return }
+  size = ScreenIo.size()
+  view.update(edit state.app, size)
+  if file is some(career) {
+    save_changes(edit state, career) catch e {
+      state.failure = Failure { message: "can't save the career: {e}" }
+      return ui.quit()
+    }
+  }
+
+  view.draw(state.app, size)
+}
+
 // Takes over the terminal, runs the view until it ends, and then puts the terminal back.
-fn run_on_screen(edit app: App) -> ui.Ending {
+fn run_on_screen(take app: App, file: CareerFile?) -> ui.Ending {
+  var state = State { saved: app.progress(), app }
   (ending, received) = terminal.full_screen(time_to_stop, screen => with ScreenIo = screen.io() {
     options = ui.Options { uses_mouse: false }
-    ui.run(edit app, options, (edit draft, edit provider) => with ui.View = edit provider {
-      size = ScreenIo.size()
-      view.update(edit draft, size)
-      view.draw(draft, size)
+    ui.run(edit state, options, (edit draft, edit provider) => with ui.View = edit provider {
+      show(edit draft, file)
     })
-  })
+  }) catch e {
+    fail Failure { message: "can't use the terminal: {e}" }
+  }
 
   // If a signal stopped the program, it exits by that signal once main has returned.
   if received is some(signal) { Signals.exit_with_signal(signal) }
+  if state.failure is some(failure) { fail failure }
   ending
 }
 
-fn main() -> u8 {
-  options = cli.read<Options>("chairs") catch e { return cli.report(e) }
-  var app = App(options.seed else u64(Random.below(random_shifts)))
-  ending = run_on_screen(edit app) catch e {
-    return io.report(1, "chairs: can't use the terminal: {e}")
+fn play(options: Options) -> ui.Ending {
+  named = options.career else return run_on_screen(App(first_seed(options)), none)
+  (file, progress) = open_career(named.path(), options) catch e {
+    fail Failure { message: "can't play the career: {e}" }
   }
 
+  run_on_screen(App.resume(progress), take file)
+}
+
+pub fn main() -> u8 {
+  options = cli.read<Options>("chairs") catch e { return cli.report(e) }
+  ending = play(options) catch failure { return io.report(1, "chairs: {failure.message}") }
   match ending {
     :quit => 0
     :interrupted => 130  // as a shell reports Ctrl-C

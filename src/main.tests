@@ -1,12 +1,13 @@
 // These tests run the real main on a fake terminal. Time is simulated, so waiting takes no time.
 import sockets { FakeSignals }
-import system { FakeEnv, FakeLog, FakeStdin, FakeStdout }
+import system { FakeDisk, FakeEnv, FakeLog, FakeStdin, FakeStdout }
 import tasks
 import unix { FakeTerminal }
 import extra/tui
 import ./design
 
 with Env = FakeEnv.new(),
+  Fs, Disk, FileInfo, FileControl = FakeDisk.new(),
   Log = FakeLog.new(),
   Signals = FakeSignals.new(),
   Stdin = FakeStdin { input: [], stays_open: true },
@@ -128,4 +129,16 @@ test "without --seed, the shifts differ" {
   }
 
   expect titles.size > 1
+}
+
+test "without --career, no file is touched" {
+  Stdin.after(1s, "\rw")
+  expect Film("1", 10s).time_of("WRECKED") < 10s
+  expect Fs.files.is_empty() and Fs.changes_tried == 0 and Disk.open never called
+}
+
+test "no career is started without a terminal" {
+  Terminal.attached = false
+  Env.arguments = ["--career", "career"]
+  expect main() == 1 and Log.lines.size == 1 and Fs.files.is_empty()
 }

@@ -1,0 +1,222 @@
+// These tests leave a career and come back to it, by running the real main on a simulated machine.
+import tasks
+import extra/tui
+import server/scenarios { HostProcess, becomes_true, main_host, start_command }
+import ./app { Progress }
+import ./career_file
+import ./main
+import ./shift { Bookmark }
+
+with scenarios
+
+type Player { process: HostProcess, pane: tui.Pane = tui.Pane.new(80, 24, 0), bytes_seen: Size = 0 }
+
+fn Player.new(arguments: Str) -> Player {
+  Player { process: start_command(arguments, has_terminal: true) }
+}
+
+fn Player.screen(edit self) -> Text {
+  output = @process.stdout_bytes()
+  _ = @pane.push(output[@bytes_seen..])
+  @bytes_seen = output.size
+  @pane.frame(0).text()
+}
+
+// Types the keys, and waits until the screen shows the text.
+fn Player.press(edit self, keys: Str, text: Str) {
+  @process.type_text(keys)
+  for _ in 0..2000 {
+    if @screen().contains(text) { return }
+    _ = tasks.sleep(10ms)
+  }
+
+  panic("the screen never showed {text}, but {@screen()}")
+}
+
+fn Player.leave(self, way: Str) {
+  match way {
+    "kill" => @process.signal(:kill)
+    "term" => @process.signal(:term)
+    "power" => scenarios.power_loss()
+    else => @process.type_text(way)
+  }
+
+  expect @process.wait_for_exit(1s) is not none
+}
+
+fn Player.expect_refusal(self, reason: Str) {
+  expect @process.wait_for_exit(1s) == 1
+  complaint = @process.stderr()
+  expect complaint.lines().size == 1 and complaint.contains(reason)
+}
+
+fn start_career() -> Player {
+  var player = Player("--career career --seed 1")
+  player.press("", "Monday   Quota $550   Till $0")
+  player
+}
+
+fn come_back() -> Player {
+  var player = Player("--career career")
+  player.press("", "hidden weak joint")
+  player
+}
+
+fn sell_first_chair() -> Player {
+  var player = start_career()
+  player.press("\rw", "can stop at 84")
+  player.press(" ", "Rating  84 kg")
+  player.press("\r", "SOLD")
+  player
+}
+
+test "a sale is kept from the moment that it's shown, and an unloaded chair arrives afresh" {
+  scenarios.run(main.main, autostart: false, () => {
+    sell_first_chair().leave(each("kill", "power"))
+    for _ in 0..2 {
+      var player = come_back()
+      player.press("\r", "Chair 2 of 8  Zigzag chair")
+      expect player.screen().contains("Takings $84 ") and player.screen().contains("30 s")
+      player.press("d", "25 s")
+      player.press("q", "Nothing will be lost")
+      player.leave("y")
+      expect player.process.exit_code() == 0
+    }
+  })
+}
+
+test "a loaded chair is abandoned, however the player leaves it" {
+  scenarios.run(main.main, autostart: false, () => {
+    sell_first_chair().leave("kill")
+    var player = come_back()
+    player.press("\rw", "can stop at 51")
+    player.press(" ", "Rating  50 kg")
+    if each(false, true) { player.press("s", "Load     0 kg") }
+    way = each("y", "\x03", "kill", "term", "power")
+    if way == "y" { player.press("q", "This chair will be lost") }
+    player.leave(way)
+
+    // Its verdict waits for a visit that gets past the instructions.
+    come_back().leave("q")
+    player = come_back()
+    player.press("\r", "ABANDONED")
+    screen = player.screen().words().list().join(" ")
+    expect screen.contains("Zigzag chair $ - h h h h h h Takings $84 ")
+    expect screen.contains("Its weakness was a loose tenon at the foot of the post.")
+    expect screen.contains("back 55 63 73 87 107 140 156 forward")
+    player.press("", "Enter move on")
+    player.press("\r", "Chair 3 of 8")
+  })
+}
+
+test "a report is settled once, and the day that N starts is saved" {
+  scenarios.run(main.main, autostart: false, () => {
+    bookmark = Bookmark { outcomes: List.filled_by(8, at => :rated(if at == 0 { 75 } else { 90 })) }
+    main_host().run_function(() => career_file.create("career", Progress { seed: 1, bookmark }))
+    for _ in 0..3 {
+      var player = come_back()
+      player.press("\r", "End of shift 1 ")
+      expect player.screen().contains("Till $77 ")
+      player.leave("q")
+    }
+
+    var player = come_back()
+    player.press("\rn", "of $750 quota")
+    player.leave("kill")
+    player = come_back()
+    expect player.screen().contains("Tuesday   Quota $750   Till $77 ")
+  })
+}
+
+fn all_files() -> Map<Text, List<u8>> { main_host().edit_disk((edit disk) => copy disk.files) }
+
+test "a file that can't be played is refused in one line, and no file changes" {
+  scenarios.run(main.main, autostart: false, () => {
+    start_career().leave("q")
+    good = scenarios.read_file_bytes("career") else panic("nothing was saved")
+    scenarios.write_file("empty", "")
+    scenarios.write_file("hello", "hello")
+    scenarios.write_file("half", good[..good.size / 2])
+    scenarios.write_file("denied", good)
+    scenarios.write_file("folder/file", good)
+    main_host().edit_disk((edit disk) => disk.denied = ["denied"])
+    before = all_files()
+    for (arguments, reason) in [
+      ("empty", "isn't a career"),
+      ("hello", "isn't a career"),
+      ("half", "damaged"),
+      ("denied", "denied"),
+      ("folder", "folder"),
+      ("missing/career", "no such file"),
+      ("career --seed 1", "--seed"),
+    ] {
+      Player("--career {arguments}").expect_refusal(reason)
+      expect all_files() == before
+    }
+  })
+}
+
+test "a second game is refused while the first plays on, until that's killed" {
+  scenarios.run(main.main, autostart: false, () => {
+    var first = sell_first_chair()
+    before = all_files()
+    Player("--career career").expect_refusal("in use")
+    expect all_files() == before
+    first.press("", "Enter move on")
+    first.press("\r", "Chair 2 of 8")
+    first.press("w", "WRECKED")
+    first.leave("kill")
+    var next = come_back()
+    next.press("\r", "$ x h h h h h h")
+  })
+}
+
+test "of games that start on one file at the same time, just one plays" {
+  scenarios.run(main.main, autostart: false, () => {
+    if each(false, true) { start_career().leave("q") }
+    players = simulate(only: [], () => {
+      started = List.filled_by(3, _ => start_command("--career career", has_terminal: true))
+      scenarios.wait(1m)
+      started
+    })
+
+    expect players.count(process => process.exit_code() is none) == 1
+    expect players.count(process => process.exit_code() == 1) == 2
+  })
+}
+
+test "a save that fails ends the game before its outcome is shown" {
+  scenarios.run(main.main, autostart: false, () => {
+    var player = start_career()
+    player.press("\rw", "Creak!")
+    before = all_files()
+    main_host().edit_disk((edit disk) => disk.failing_changes = [each(0, 1)])
+    expect player.process.wait_for_exit(10s) == 1
+    player.expect_refusal("can't save")
+    output = player.process.terminal_output()
+    expect not output.contains("WRECKED") and output.contains("\x1b[?1049l")
+    expect all_files() == before
+    player = come_back()
+    player.press("\r", "ABANDONED")
+  })
+}
+
+test "whatever fails, the file opens, and what was shown stands" {
+  scenarios.run(main.main, autostart: false, () => {
+    start_career().leave("q")
+    shown = simulate(() => {
+      process = start_command("--career career", has_terminal: true)
+      _ = becomes_true(1s, () => process.terminal_output().contains("hidden weak joint"))
+      process.type_text("\rw")
+      _ = process.wait_for_exit(10s)
+      process.signal(:kill)
+      process.terminal_output()
+    })
+
+    var player = come_back()
+    player.press("\r", "Takings")
+    header = player.screen().lines()[0]
+    if shown.contains("WRECKED") { expect header.contains(" x h h h h h h h ") }
+    if shown.contains("pressing, can stop") { expect not header.contains(" h h h h h h h h ") }
+  })
+}
