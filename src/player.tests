@@ -8,8 +8,9 @@ pub fn wait(edit app: App, ticks: Int) {
 // Leans the way that suits the next chair best, and has it rated at just this load.
 pub fn earn_rating(edit app: App, kg: Int) {
   lean = app.shift.trial.chair.best_lean()
-  for _ in 0..lean.abs() {
-    app.obey(if lean > 0 { :lean_forward } else { :lean_back })
+  notches = lean - app.shift.trial.ram.aim
+  for _ in 0..notches.abs() {
+    app.obey(if notches > 0 { :lean_forward } else { :lean_back })
   }
 
   while app.shift.stage is :arriving or app.shift.trial.ram.lean != lean { app.tick() }

@@ -203,9 +203,11 @@ test "a save that fails ends the game before its outcome is shown" {
 
 test "whatever fails, the file opens, and what was shown stands" {
   scenarios.run(main.main, autostart: false, () => {
-    start_career().leave("q")
+    if each(false, true) { start_career().leave("q") }
+    is_new = scenarios.read_file_bytes("career") is none
     shown = simulate(() => {
-      process = start_command("--career career", has_terminal: true)
+      seed = if is_new { " --seed 1" } else { "" }
+      process = start_command("--career career{seed}", has_terminal: true)
       _ = becomes_true(1s, () => process.terminal_output().contains("hidden weak joint"))
       process.type_text("\rw")
       _ = process.wait_for_exit(10s)
@@ -217,6 +219,6 @@ test "whatever fails, the file opens, and what was shown stands" {
     player.press("\r", "Takings")
     header = player.screen().lines()[0]
     if shown.contains("WRECKED") { expect header.contains(" x h h h h h h h ") }
-    if shown.contains("pressing, can stop") { expect not header.contains(" h h h h h h h h ") }
+    if shown.contains("can stop at") { expect not header.contains(" h h h h h h h h ") }
   })
 }
