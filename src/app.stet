@@ -34,6 +34,25 @@ pub type App {
       and (@career is not none or (@shift.position == 0 and @shift.stage is :arriving))
   }
 
+  // The till changes only as a shift that's over gives way to the next, and then by its settlement.
+  claim every method {
+    if @seed == old @seed {
+      @career == old @career
+    } else {
+      old @shift.stage is :over
+        and if old @career is some(before) {
+          @career == before.next(before.day.quota(old @shift.total_limit), (old @shift).takings())
+        } else {
+          @career is none
+        }
+    }
+  }
+
+  // Within a shift, no outcome changes, and a chair stays at stake until it has one.
+  claim every method {
+    if @seed == old @seed { @shift.follows(old @shift) }
+  }
+
 // All that's kept of a career between runs.
 pub data Progress {
   seed: u64,
@@ -65,10 +84,36 @@ pub fn App.progress(self) -> Progress? {
   }
 }
 
+// What holds if the player leaves a career at any moment, and comes back.
+pub proof fn leaving_gains_nothing(left: App, back: App) {
+  require left.progress() is some(kept) and identical(back, App.resume(kept))
+
+  claim back.seed == left.seed and back.career == left.career
+  claim back.earlier_best == left.earlier_best
+  claim back.shift.follows(left.shift)
+
+  // A chair that was at stake is abandoned, and its verdict comes first. No other chair is lost.
+  claim if left.shift.is_chair_at_stake() {
+    back.shift.outcomes == left.shift.outcomes + [:abandoned]
+      and back.shift.stage is :verdict
+      and back.shift.position == left.shift.position
+  } else {
+    back.shift.outcomes == left.shift.outcomes
+  }
+
+  claim if left.shift.stage is :over { back.settlement() == left.settlement() }
+}
+
 pub fn App.quota(self) -> Size? { (try @career).day.quota(@shift.total_limit) }
 
 // Returns none until a career's shift is over.
 pub fn App.settlement(self) -> Settlement? {
+  claim if @career is some(before) and @shift.stage is :over {
+    result == before.settle(before.day.quota(@shift.total_limit), @shift.takings())
+  } else {
+    result is none
+  }
+
   if @shift.stage is not :over { return none }
   (try @career).settle(try @quota(), @shift.takings())
 }

@@ -47,6 +47,12 @@ fn open_career(path: Path, options: Options) -> (CareerFile, Progress) {
 }
 
 fn save_changes(edit state: State, file: CareerFile) {
+  claim identical(state.app, old state.app)
+  claim if succeeds { state.saved == state.app.progress() }
+  claim if state.saved != old state.saved {
+    any CareerFile.save(_, written) returned _ { state.saved == written }
+  }
+
   progress = state.app.progress() else panic("a file is only opened for a career")
   if state.saved == progress { return }
 
@@ -55,8 +61,11 @@ fn save_changes(edit state: State, file: CareerFile) {
   state.saved = progress
 }
 
-// Nothing is drawn until it has been saved.
 fn show(edit state: State, file: CareerFile?) {
+  // Nothing of a career is drawn until it has been saved.
+  claim if file is not none and view.draw called { state.saved == state.app.progress() }
+  claim before view.draw(_, _) { file is none or save_changes returned _ }
+
   if state.failure is not none { return }
   size = ScreenIo.size()
   view.update(edit state.app, size)

@@ -30,7 +30,7 @@ pub type Shift {
   pub readonly position: Size = 0,
 }
   claim @position < @chairs.size and identical(@trial.chair, @chairs[@position])
-  claim @total_limit == @chairs.sum(chair => chair.best_kg())
+  claim @total_limit == sum_of_limits(@chairs)
 
   // Each chair gets one outcome, when its trial ends, and the shift ends after the last chair's.
   claim if @stage is :arriving | :testing {
@@ -41,8 +41,9 @@ pub type Shift {
 
   // The verdict is that outcome. Only a shift that's resumed at its end has no trial to show for
   // it.
-  claim if @stage is :verdict | :leaving or (@stage is :over and @trial.outcome is not none) {
+  claim if @stage is :verdict | :leaving | :over {
     @trial.outcome == @outcomes[@position]
+      or (@stage is :over and @trial.outcome is none and @trial.readings.is_empty())
   }
   claim if @stage is :over { @outcomes.size == @chairs.size }
 
@@ -82,10 +83,12 @@ pub fn Shift.new(seed: u64) -> Shift {
   Shift.of(chairs)
 }
 
+fn sum_of_limits(chairs: [Chair]) -> Int { chairs.sum(chair => chair.best_kg()) }
+
 pub fn Shift.of(take chairs: List<Chair>) -> Shift {
   require not chairs.is_empty()
 
-  Shift { trial: Trial(chairs[0]), total_limit: chairs.sum(chair => chair.best_kg()), chairs }
+  Shift { trial: Trial(chairs[0]), total_limit: sum_of_limits(chairs), chairs }
 }
 
 // All that's kept of a shift when the program ends. `owes_verdict` says that the last of these
@@ -94,11 +97,35 @@ pub data Bookmark { outcomes: List<Outcome> = [], owes_verdict: Bool = false }
   where outcomes.size <= chairs_per_shift and (not owes_verdict or outcomes.last() == :abandoned)
 
 // Whether the chair at the machine would be abandoned if the program ended now.
-pub fn Shift.is_chair_at_stake(self) -> Bool { @stage is :testing and @trial.has_had_load() }
+pub fn Shift.is_chair_at_stake(self) -> Bool {
+  claim result
+    == (@outcomes.size == @position and any reading in @trial.readings { reading.load > 0 })
+
+  // A chair that's under the ram's weight is never left for free.
+  claim if @trial.ram.load > 0 and @trial.outcome is none { result }
+
+  @stage is :testing and @trial.has_had_load()
+}
+
+// Whether this shift has all of `before`'s outcomes, and no chair that was at stake is off the
+// hook.
+pub spec fn Shift.follows(self, before: Shift) -> Bool {
+  (every at, outcome in before.outcomes { at < @outcomes.size and @outcomes[at] == outcome })
+    and if before.stage is :testing and any reading in before.trial.readings { reading.load > 0 } {
+      @outcomes.size > before.position
+        or (@position == before.position and any reading in @trial.readings { reading.load > 0 })
+    }
+}
 
 // A program can be killed without warning, so a chair that's at stake is marked as abandoned
 // already. Its real outcome takes the place of that.
 pub fn Shift.bookmark(self) -> Bookmark {
+  claim if @is_chair_at_stake() {
+    result.outcomes == @outcomes + [:abandoned] and result.owes_verdict
+  } else {
+    result.outcomes == @outcomes
+  }
+
   if @is_chair_at_stake() {
     return Bookmark { outcomes: @outcomes + [:abandoned], owes_verdict: true }
   }
@@ -109,6 +136,9 @@ pub fn Shift.bookmark(self) -> Bookmark {
 }
 
 pub fn Shift.resume(seed: u64, bookmark: Bookmark) -> Shift {
+  claim identical(result.chairs, Shift(seed).chairs) and result.outcomes == bookmark.outcomes
+  claim (result.stage is :verdict) == bookmark.owes_verdict
+
   fresh = Shift(seed)
   done = bookmark.outcomes.size
   (position, stage) = if bookmark.owes_verdict {

@@ -52,6 +52,9 @@ pub type Trial {
   claim @readings.size == @record.loads.size + if @outcome is some(:wrecked(_)) { 1 } else { 0 }
   claim every at, load in @record.loads { @readings[at].load == load }
 
+  // No load goes unread.
+  claim @ram.load == 0 or (@readings.last() is some(reading) and reading.load == @ram.load)
+
   // However it's played, a trial is over 3.25 seconds after its 30 are up.
   claim @readings.size < 665 or (@readings.size == 665 and @outcome is not none)
   claim if @outcome is none and @readings.size > 600 { is_lifting(@ram, @readings.size - 600) }
