@@ -85,6 +85,14 @@ test "a save whose write or sync fails keeps the last good one" {
   expect reopen() == first
 }
 
+test "a save that's written only in part keeps the last good one" {
+  create("career", first)
+  (file, _) = open("career")
+  Fs.max_file_size = each(0, 60, 511)
+  expect file.save(second) fails io.Error { reason: :too_large, .. }
+  expect Fs.files["career"] == encode(first)
+}
+
 test "a power cut leaves the old save or the new, and the new once the save has returned" {
   create("career", first)
   (file, _) = open("career")

@@ -349,10 +349,10 @@ fn shift_of_one(kind: Design, frame_seed: u64, flaw_seed: u64) -> Shift {
   Shift.of([Chair.glued(kind, kind.build(edit frame_rng), edit flaw_rng)])
 }
 
-fn styled_screen(shift: Shift) -> List<List<tui.Run>> {
+fn styled_screen(shift: Shift, quota: Size? = none) -> List<List<tui.Run>> {
   var session = ui.Session.new((80, 24))
   session
-    .render((edit provider) => with ui.View = edit provider { show_machine(shift, none, 80) })
+    .render((edit provider) => with ui.View = edit provider { show_machine(shift, quota, 80) })
     .runs()
 }
 
@@ -934,4 +934,11 @@ test "without a career, no page speaks of a day, a quota or a till" {
     screen = tour.game.screen().lower_ascii()
     expect not ["monday", "quota", "till", "week", "save"].any(word => screen.contains(word))
   }
+}
+
+test "the longest header fits" {
+  late = Shift.resume(1, shift.Bookmark { outcomes: List.filled(7, :rated(300)) })
+  header = styled_screen(late, 2150)[0].map(run => run.text).join("")
+  expect header.trim()
+    == "Chair 8 of 8  Cantilever chair  $ $ $ $ $ $ $ h   Takings $2100 of $2150 quota"
 }
