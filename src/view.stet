@@ -92,6 +92,8 @@ pub fn update(edit app: App, size: (Int, Int)) {
 }
 
 pub fn draw(app: App, size: (Int, Int)) {
+  claim ui.quit never called
+
   match app.mode {
     _ if not app.has_room => pages.show_notice(app, needed_size, size)
     :opening | :paused => pages.show_instructions(app)
