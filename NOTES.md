@@ -1,29 +1,33 @@
 # Notes
 
 ## Open questions
-- Should Q ask on the instructions that a career opens on, when its shift is part done? It quits at once, as on any opening instructions, since nothing has been played yet and nothing is lost. So rule 8 starts at the first Enter or P.
-- What's in the till after the sack? It pays nothing unless it can pay in full, so the report shows the balance that fell short.
+- Is it right for a hurry to wait for a warning? At five times the speed, a joint could go from sound to broken in a quarter of a second, as after a change of lean. Rule 1 outranks that speed, so a hurry drops to the usual speed for as long as it takes to keep a second's warning in hand. It goes by how soft a joint is and how long it's been marked, and not by whether it will break, since one more key could break it. Such a count can take about 1.4 seconds.
 
 ## Rules that must always hold
-1. No chair breaks without warning. The joint that breaks has been marked as soft for at least a second, and the graph has left its dotted line.
+1. No chair breaks without warning. The joint that breaks has been marked as soft for at least a second by the clock, even in a hurry, and the graph has left its dotted line.
 2. My rating is the highest whole load that the chair held for the full count, no more and no less. The lean may change during the count.
 3. A chair breaks only because I overloaded it. Its frame, its flaw and my lean decide that, and nothing changes after it arrives.
 4. The ram can't stop dead, except at the ends of its travel, 0 and 300 kg. Anywhere else it takes time to reverse, even when I sell the chair or run out of time.
 5. Every chair leaves exactly once, sold for its rating, or else wrecked or abandoned for nothing, whatever rating it had earned.
 6. The weak joint is hidden until it softens, and I'm always shown it when the chair leaves.
 7. No chair breaks while the gauge reads its limit for that lean, or less. Held at a higher reading, it breaks.
-8. In the middle of a shift, no key but Ctrl-C quits without asking me.
+8. In the middle of a shift, once I'm past the opening instructions, no key but Ctrl-C quits without asking me.
 9. A shift's number always gives the same chairs, however it's reached.
 10. No time passes for a chair while I can't see the whole machine.
 11. Leaving a career and coming back never gives me a second go at a chair that I've loaded, and never changes an outcome that I've seen.
 12. Each shift of a career is settled with the till exactly once, and the till is never below $0.
 13. Every quota can be met.
 14. However the program ends, a career's file still opens, and has every outcome that I've been shown.
+15. Hurrying earns nothing and costs nothing. The chair's rating, its outcome and its time left are just what they'd be if I had waited.
+16. Until I press F, the game runs at its usual speed.
 
 ## Other rules
 - The ram's load goes up to 300 kg. A chair that could hold more has its limit shown as 300+.
 - The ram stops anywhere, and the gauge rounds down. A joint softens and breaks by what the gauge reads, though the frame bends under every gram.
 - A load that's rising still earns a rating, which is the lowest load of the last three seconds.
+- F works while the load's gauge says "holding", the rating line is counting and there's time left, even if the lean is still on its way. At any other time it does nothing, and isn't remembered.
+- A hurry ends when the rating reaches the load, the time runs out, the chair has an outcome or the game pauses. So it does at any order to the ram, even one that changes nothing, such as Space.
+- The rating line still says "hurrying" while a hurry waits for a warning, and the hurry picks up again by itself.
 - Selling can't be undone, and a chair can still break while the ram reverses. Before there's a rating, Enter only backs off.
 - When the time runs out, the ram lifts as it does for a sale. A chair with no rating leaves unsold, rated 0.
 - The header marks each chair `$` if it sold, `-` if it left unsold or was abandoned, `x` if it was wrecked and `h` until then.
@@ -41,6 +45,8 @@
 - On the notice of a small terminal, Enter or P takes back the question about quitting, and the shift stays paused. A question that's left up is still there when there's room again.
 - The notice wraps, and is cut off where it doesn't fit. The question about quitting comes before the sizes.
 - Every design comes up once in a shift before any comes up again. The next shift has the next number. Without `--career`, nothing is saved between runs.
+- Q on the instructions that a career opens on quits at once, even if its shift is part done. Nothing is lost there.
+- The sack leaves the till unchanged, so the report shows the balance that fell short.
 - Any load puts a career's chair at stake, even the few grams that the gauge reads as 0 kg. Leaning alone doesn't.
 - An abandoned chair's verdict comes first on every return, until it has been shown. It marks no lean among the limits, and its graph is empty.
 - If I leave after the last chair's verdict, I come back to the report.
