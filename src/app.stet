@@ -8,12 +8,17 @@ import ./trial { Command }
 // player is asked whether to quit.
 pub type Mode = opening | playing | paused | asking
 
+// The clock beats every 50 ms, and the screen is drawn after each beat. A beat has one tick of the
+// game, or this many in a hurry.
+const hurried_ticks = 5
+
 pub type App {
   pub readonly seed: u64,
   pub readonly shift: Shift,
   pub readonly mode: Mode = :opening,
   // Whether the player can see the whole machine. If not, all that they can do is quit.
   pub readonly has_room: Bool = true,
+  pub readonly is_hurrying: Bool = false,
   // The highest takings of the shifts before this one.
   pub readonly earlier_best: Int? = none,
   // The career as it stood before this shift, if one is being played.
@@ -133,13 +138,14 @@ pub fn App.set_room(edit self, has_room: Bool) {
   // Getting the room back doesn't resume the game.
   claim if has_room { @mode == old @mode }
 
-  if not has_room and @is_running() { @mode = :paused }
+  if not has_room and @is_running() { (@mode, @is_hurrying) = (:paused, false) }
   @has_room = has_room
 }
 
 pub fn App.toggle_pause(edit self) {
   claim identical(@shift, old @shift)
 
+  @is_hurrying = false
   if @has_room {
     @mode = if @mode is :playing { :paused } else { :playing }
   } else if @mode is :asking {
@@ -150,9 +156,14 @@ pub fn App.toggle_pause(edit self) {
 pub fn App.ask_to_quit(edit self) {
   claim identical(@shift, old @shift)
 
-  @mode = :asking
+  (@mode, @is_hurrying) = (:asking, false)
 }
 
+pub fn App.hurry(edit self) {
+  if @is_running() and @shift.trial.can_hurry() { @is_hurrying = true }
+}
+
+// Moves the game on by a beat.
 pub fn App.tick(edit self) {
   claim if old @mode is not :playing or old @shift.stage is :over {
     identical(self, old self)
@@ -160,13 +171,22 @@ pub fn App.tick(edit self) {
     @shift.is_next_tick(old @shift)
   }
 
-  if @is_running() { @shift.tick() }
+  if not @is_running() { return }
+  @shift.tick()
+  if not @is_hurrying { return }
+  for _ in 1..hurried_ticks {
+    if not @shift.trial.can_hurry() { break }
+    @shift.tick()
+  }
+
+  @is_hurrying = @shift.trial.can_hurry()
 }
 
 pub fn App.obey(edit self, command: Command) {
   claim @shift.is_same_tick(old @shift)
   claim if old @mode is not :playing { identical(self, old self) }
 
+  @is_hurrying = false
   if @is_running() { @shift.obey(command) }
 }
 
@@ -195,7 +215,7 @@ pub fn App.confirm(edit self) {
 
   if @mode is not :playing { return @toggle_pause() }
   match @shift.stage {
-    :testing => @shift.obey(:drive(:lift))
+    :testing => @obey(:drive(:lift))
     :verdict => @shift.move_on()
     :arriving | :leaving | :over => {}
   }

@@ -124,3 +124,108 @@ test "however it's played and left, a career follows the model" (seed: u64, step
     if app.shift.stage is :arriving { expect not model.loaded_chairs.has(app.shift.position) }
   }
 }
+
+fn resting_at(seed: u64, kg: Int) -> App {
+  var app = App(seed)
+  app.confirm()
+  player.rest_at(edit app, kg)
+  app
+}
+
+// Hurries, and returns how many ticks passed in each beat of the hurry.
+fn ticks_in_each_beat(edit app: App) -> List<Int> {
+  var ticks = List<Int>()
+  app.hurry()
+  while app.is_hurrying {
+    before = app.shift.trial.readings.size
+    app.tick()
+    ticks.push(app.shift.trial.readings.size - before)
+  }
+
+  ticks
+}
+
+test "a hurry has five ticks in a beat, and stops at the very tick that earns the rating" {
+  var waited = resting_at(1, 40)
+  player.wait(edit waited, each(0..5))
+  var hurried = copy waited
+  ticks = ticks_in_each_beat(edit hurried)
+  expect ticks.size <= 12 and ticks[..ticks.size - 1].all(count => count == 5)
+  while waited.shift.trial.record.rating < 40 { waited.tick() }
+  expect hurried == waited
+}
+
+// `rest` raises the load by up to 63 kg and stops there, so that there are counts to hurry.
+type Move = order(Command) | rest(u8) | wait(u8) | hurry | enter | pause | ask | room(Bool)
+
+// One game in which the player hurries, and its twin, which gets the same orders at the same ticks.
+// `should_hurry` is what the rules say of the first.
+type Twins { hurried: App, waited: App, should_hurry: Bool = false }
+
+fn is_resting_in_a_count(app: App) -> Bool {
+  trial = app.shift.trial
+  app.mode is :playing
+    and app.shift.stage is :testing
+    and trial.ram.drive is :hold
+    and trial.ram.speed == 0
+    and trial.ram.load >= 1000 * (trial.record.rating + 1)
+    and trial.readings.size < 600
+}
+
+fn Twins.beat(edit self) {
+  @hurried.tick()
+  for _ in 0..if @should_hurry { 5 } else { 1 } {
+    @waited.tick()
+    if not is_resting_in_a_count(@waited) {
+      @should_hurry = false
+      break
+    }
+  }
+}
+
+fn make_move(edit app: App, move: Move) {
+  match move {
+    :order(command) => app.obey(command)
+    :rest(kg) => {
+      app.obey(:drive(:hold))
+      goal = min(app.shift.trial.ram.load / 1000 + Int(kg) % 64, 300)
+      if app.is_running() { player.rest_at(edit app, goal) }
+    }
+    :enter => app.confirm()
+    :pause => app.toggle_pause()
+    :ask => app.ask_to_quit()
+    :room(has_room) => app.set_room(has_room)
+    :wait(_) | :hurry => {}
+  }
+}
+
+fn Twins.play(edit self, move: Move) {
+  match move {
+    :wait(beats) => for _ in 0..Int(beats) % 32 { @beat() }
+    :hurry => {
+      @hurried.hurry()
+      @should_hurry = is_resting_in_a_count(@waited)
+    }
+    else => {
+      make_move(edit @hurried, move)
+      make_move(edit @waited, move)
+      if move is not :room(true) { @should_hurry = false }
+    }
+  }
+
+  expect @hurried.shift == @waited.shift and @hurried.is_hurrying == @should_hurry
+}
+
+test "however it's played, a hurried game follows the model, and is the game of one who waited" (
+  seed: u64,
+  rounds: List<(u8, Move, u8, Move)>,
+) {
+  var twins = Twins { hurried: resting_at(seed, 0), waited: resting_at(seed, 0) }
+  for (kg, before, beats, during) in rounds.first_items(8) {
+    for move in [Move.rest(kg), before, :hurry, :wait(beats), during, :wait(2), :room(true)] {
+      twins.play(move)
+    }
+
+    if not twins.waited.is_running() { twins.play(:enter) }
+  }
+}

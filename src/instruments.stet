@@ -75,7 +75,7 @@ fn show_load(ram: Ram, columns: Size) {
 // The count is shown while the load is one that would raise the rating.
 fn show_rating(trial: Trial) {
   kg = whole_kg(trial.ram.load)
-  is_counting = kg > trial.record.rating and trial.outcome is none
+  is_counting = trial.is_counting()
   done = if is_counting { trial.record.ticks_counted(kg) * count_cells / count_ticks } else { 0 }
   line([
     run(" Rating "),

@@ -1,8 +1,28 @@
-// A player for the tests of a career, who has only the orders that the keys give.
+// A player for the tests, who has only the orders that the keys give.
 import ./app { App, Progress }
 
 pub fn wait(edit app: App, ticks: Int) {
   for _ in 0..ticks { app.tick() }
+}
+
+// Brings the ram to rest at just this load, which mustn't be less than it has now.
+pub fn rest_at(edit app: App, kg: Int) {
+  while app.shift.stage is :arriving { app.tick() }
+  while app.shift.stage is :testing and app.shift.trial.ram.load < kg * 1000 {
+    steer_to(edit app, kg)
+  }
+
+  app.obey(:drive(:hold))
+  while app.shift.stage is :testing and app.shift.trial.ram.speed != 0 { app.tick() }
+}
+
+// Presses for a tick if the ram could still stop at this load, and otherwise holds.
+fn steer_to(edit app: App, kg: Int) {
+  var pressed = copy app.shift.trial.ram
+  pressed.drive = :press
+  pressed.tick()
+  app.obey(:drive(if pressed.resting_load() < (kg + 1) * 1000 { :press } else { :hold }))
+  app.tick()
 }
 
 // Leans the way that suits the next chair best, and has it rated at just this load.
@@ -15,11 +35,7 @@ pub fn earn_rating(edit app: App, kg: Int) {
 
   while app.shift.stage is :arriving or app.shift.trial.ram.lean != lean { app.tick() }
   while app.shift.stage is :testing and app.shift.trial.record.rating < kg {
-    var pressed = copy app.shift.trial.ram
-    pressed.drive = :press
-    pressed.tick()
-    app.obey(:drive(if pressed.resting_load() < (kg + 1) * 1000 { :press } else { :hold }))
-    app.tick()
+    steer_to(edit app, kg)
   }
 }
 

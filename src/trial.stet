@@ -1,7 +1,7 @@
 // One chair's time under the ram, from its arrival until it's sold or wrecked.
 import ./chair { Chair }
 import ./joint { Joint, Softness }
-import ./ram { Drive, Grams, Lean, Ram, ticks_per_second }
+import ./ram { Drive, Grams, Lean, Ram, ticks_per_second, whole_kg }
 import ./rating { Record }
 
 // How long the belt waits for a chair.
@@ -102,6 +102,13 @@ pub spec fn Trial.is_next_tick(self, before: Trial) -> Bool {
 
 pub fn Trial.ticks_left(self) -> Size { max(ticks_allowed - @readings.size, 0) }
 
+// Whether the load is one that would raise the rating.
+pub fn Trial.is_counting(self) -> Bool { whole_kg(@ram.load) > @record.rating and @outcome is none }
+
+pub fn Trial.can_hurry(self) -> Bool {
+  @ram.drive is :hold and @ram.speed == 0 and @is_counting() and @ticks_left() > 0
+}
+
 pub fn Trial.has_had_load(self) -> Bool { @readings.any(reading => reading.load > 0) }
 
 pub fn Trial.softnesses(self) -> List<Softness> { @joints.map(joint => joint.softness) }
@@ -156,7 +163,7 @@ pub fn Trial.tick(edit self) {
   claim if old @readings.size < 600 { @ram.drive == old @ram.drive }
   claim if old @outcome is none and @outcome is some(:rated(_)) { @ram.drive is :lift }
 
-  // A joint's warning is counted in these ticks, so it can't be hurried.
+  // A joint's warning is counted in these ticks, so it can't skip any.
   claim @joints.size == old @joints.size
   claim every at, before in old @joints { @joints[at].soft_ticks <= before.soft_ticks + 1 }
 
