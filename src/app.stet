@@ -3,13 +3,14 @@ import bytes { Bytes }
 import ./career { Career, Settlement }
 import ./shift { Bookmark, Shift }
 import ./trial { Command }
+import ./warning { Warnings }
 
 // The instructions are shown at the opening and during a pause. `asking` is a pause in which the
 // player is asked whether to quit.
 pub type Mode = opening | playing | paused | asking
 
 // The clock beats every 50 ms, and the screen is drawn after each beat. A beat has one tick of the
-// game, or this many in a hurry.
+// game, or up to this many in a hurry.
 const hurried_ticks = 5
 
 pub type App {
@@ -19,6 +20,7 @@ pub type App {
   // Whether the player can see the whole machine. If not, all that they can do is quit.
   pub readonly has_room: Bool = true,
   pub readonly is_hurrying: Bool = false,
+  pub readonly warnings: Warnings = Warnings(),
   // The highest takings of the shifts before this one.
   pub readonly earlier_best: Int? = none,
   // The career as it stood before this shift, if one is being played.
@@ -172,10 +174,11 @@ pub fn App.tick(edit self) {
   }
 
   if not @is_running() { return }
+  @warnings.count_beat(@shift.trial.joints)
   @shift.tick()
   if not @is_hurrying { return }
   for _ in 1..hurried_ticks {
-    if not @shift.trial.can_hurry() { break }
+    if not @shift.trial.can_hurry() or not @warnings.can_spare_a_tick(@shift.trial.joints) { break }
     @shift.tick()
   }
 

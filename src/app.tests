@@ -1,5 +1,6 @@
 import ./career { Day }
 import ./player { come_back, move_on, start_career, take_in_all }
+import ./ram { Lean }
 import ./trial { Outcome }
 
 test "a week of perfect sales scores $1226, and the next week starts afresh" {
@@ -159,8 +160,27 @@ test "a hurry has five ticks in a beat, and stops at the very tick that earns th
 type Move = order(Command) | rest(u8) | wait(u8) | hurry | enter | pause | ask | room(Bool)
 
 // One game in which the player hurries, and its twin, which gets the same orders at the same ticks.
-// `should_hurry` is what the rules say of the first.
-type Twins { hurried: App, waited: App, should_hurry: Bool = false }
+// `should_hurry` is what the rules say of the first, and `shown` has its softnesses in each beat.
+type Twins { hurried: App, waited: App, should_hurry: Bool = false, shown: List<List<Int>> = [] }
+
+fn Twins.new(seed: u64) -> Twins {
+  Twins { hurried: resting_at(seed, 0), waited: resting_at(seed, 0) }
+}
+
+fn Twins.beats_marked(self, joint: Int) -> Int {
+  @shown.size - 1 - (@shown.find_last_where(softnesses => softnesses[joint] == 0) else -1)
+}
+
+// Whether a joint that softened in an extra tick now, and then once a beat, would break too soon.
+fn Twins.is_warning_at_risk(self) -> Bool {
+  for at, joint in @waited.shift.trial.joints {
+    var softness = joint.softness + 40, beats = @beats_marked(at)
+    while softness < 1000 { (softness, beats) = (softness + 40, beats + 1) }
+    if beats < 21 { return true }
+  }
+
+  false
+}
 
 fn is_resting_in_a_count(app: App) -> Bool {
   trial = app.shift.trial
@@ -173,8 +193,18 @@ fn is_resting_in_a_count(app: App) -> Bool {
 }
 
 fn Twins.beat(edit self) {
+  was_testing = @hurried.is_running() and @hurried.shift.stage is :testing
+  if was_testing {
+    @shown.push(@hurried.shift.trial.joints.map(joint => Int(joint.softness)))
+  }
+
   @hurried.tick()
-  for _ in 0..if @should_hurry { 5 } else { 1 } {
+  if was_testing and @hurried.shift.trial.outcome is some(:wrecked(at)) {
+    expect 50ms * @beats_marked(at) > 1s
+  }
+
+  for tick in 0..if @should_hurry { 5 } else { 1 } {
+    if tick > 0 and @is_warning_at_risk() { break }
     @waited.tick()
     if not is_resting_in_a_count(@waited) {
       @should_hurry = false
@@ -186,21 +216,27 @@ fn Twins.beat(edit self) {
 fn make_move(edit app: App, move: Move) {
   match move {
     :order(command) => app.obey(command)
-    :rest(kg) => {
-      app.obey(:drive(:hold))
-      goal = min(app.shift.trial.ram.load / 1000 + Int(kg) % 64, 300)
-      if app.is_running() { player.rest_at(edit app, goal) }
-    }
     :enter => app.confirm()
     :pause => app.toggle_pause()
     :ask => app.ask_to_quit()
     :room(has_room) => app.set_room(has_room)
-    :wait(_) | :hurry => {}
+    :rest(_) | :wait(_) | :hurry => {}
+  }
+}
+
+fn Twins.rest_at(edit self, kg: Int) {
+  loop {
+    @play(:order(player.order_to_reach(@hurried, kg)))
+    ram = @hurried.shift.trial.ram
+    if not @hurried.is_running() or @hurried.shift.stage is not :testing { return }
+    if ram.speed == 0 and ram.load >= 1000 * kg { return @play(:order(:drive(:hold))) }
+    @beat()
   }
 }
 
 fn Twins.play(edit self, move: Move) {
   match move {
+    :rest(kg) => @rest_at(min(@hurried.shift.trial.ram.load / 1000 + Int(kg) % 64, 300))
     :wait(beats) => for _ in 0..Int(beats) % 32 { @beat() }
     :hurry => {
       @hurried.hurry()
@@ -220,7 +256,7 @@ test "however it's played, a hurried game follows the model, and is the game of 
   seed: u64,
   rounds: List<(u8, Move, u8, Move)>,
 ) {
-  var twins = Twins { hurried: resting_at(seed, 0), waited: resting_at(seed, 0) }
+  var twins = Twins(seed)
   for (kg, before, beats, during) in rounds.first_items(8) {
     for move in [Move.rest(kg), before, :hurry, :wait(beats), during, :wait(2), :room(true)] {
       twins.play(move)
@@ -228,4 +264,40 @@ test "however it's played, a hurried game follows the model, and is the game of 
 
     if not twins.waited.is_running() { twins.play(:enter) }
   }
+}
+
+fn Twins.lean_to(edit self, lean: Lean) {
+  notches = lean - @hurried.shift.trial.ram.aim
+  for _ in 0..notches.abs() {
+    @play(:order(if notches > 0 { :lean_forward } else { :lean_back }))
+  }
+}
+
+test "a joint has its second's warning, even if it's hurried near its limit and then pressed" (
+  seed: u64,
+  lean: Lean,
+  over: u8,
+  beats: u8,
+) {
+  var twins = Twins(seed)
+  chair = copy twins.hurried.shift.trial.chair
+  twins.lean_to(chair.best_lean())
+  twins.play(:wait(12))
+  twins.rest_at(min(chair.limit_kg(lean) - 4 + Int(over) % 16, 300))
+  twins.lean_to(lean)
+  for move in [Move.hurry, :wait(beats), :order(:drive(:press)), :wait(31), :wait(31)] {
+    twins.play(move)
+  }
+}
+
+test "a hurry waits only while a warning is at risk, and then picks up again" {
+  // At 60 kg this chair is firm upright, creaks two notches forward, and just holds at three.
+  var app = resting_at(1, 60)
+  is_warned = each(false, true)
+  for _ in 0..2 { app.obey(:lean_forward) }
+  if is_warned { player.wait(edit app, 25) }
+  app.obey(:lean_forward)
+  ticks = ticks_in_each_beat(edit app)
+  expect app.shift.trial.record.rating == 60
+  expect ticks.has(1) == not is_warned and ticks[ticks.size - 2] == 5
 }

@@ -154,15 +154,17 @@ test "the dotted line is the firm chair's, and the labels are true to the plot" 
       + if now.is_soft { ", {over.round()}% over" } else { "" }
 }
 
-// A trial that remembers how it stood a tick ago.
-type Play { trial: Trial, before: Trial }
+// A trial that remembers how it stood in the last five ticks. In a hurry, any of those can be the
+// last that's drawn before a break.
+type Play { trial: Trial, earlier: List<Trial> = [] }
 
-fn Play.new(chair: Chair) -> Play { Play { trial: Trial(chair), before: Trial(chair) } }
+fn Play.new(chair: Chair) -> Play { Play { trial: Trial(chair) } }
 
 fn Play.wait(edit self, ticks: Int) {
   for _ in 0..ticks {
     if @trial.outcome is not none { return }
-    @before = @trial
+    if @earlier.size == 5 { _ = @earlier.remove(0) }
+    @earlier.push(@trial)
     @trial.tick()
   }
 }
@@ -182,13 +184,15 @@ fn Play.go_to(edit self, lean: Lean, kg: Int) {
   while @trial.outcome is none and @trial.ram.speed != 0 { @wait(1) }
 }
 
-// Returns how many dots the trace of the last second was above the line, just before the end.
-fn Play.last_rise(self) -> F64 {
-  chart = Chart(@before)
+fn Play.last_rise(self) -> F64 { @earlier.map(trial => recent_rise(trial)).min() else 0.0 }
+
+// Returns how many dots the trace of the last second is above the line.
+fn recent_rise(trial: Trial) -> F64 {
+  chart = Chart(trial)
   var rise = 0.0
-  for reading in @before.readings.last_items(20) {
-    if reading.lean != @before.ram.lean or reading.load > 1000 * chart.top_kg { continue }
-    firm = chart.place(reading.load, @before.chair.firm_give(reading.lean, reading.load))
+  for reading in trial.readings.last_items(20) {
+    if reading.lean != trial.ram.lean or reading.load > 1000 * chart.top_kg { continue }
+    firm = chart.place(reading.load, trial.chair.firm_give(reading.lean, reading.load))
     rise = max(rise, chart.place(reading.load, reading.give).y - firm.y)
   }
 

@@ -6,7 +6,7 @@ pub const full_strength = 1_000_000
 pub const breaking_softness = 1000
 
 // Glue takes time to yield, which is why even a sudden overload gives a warning.
-const softening_per_tick = 40
+pub const softening_per_tick = 40
 const recovery_per_tick = 20
 
 // The stress at which a joint starts to soften.

@@ -1,5 +1,6 @@
 // A player for the tests, who has only the orders that the keys give.
 import ./app { App, Progress }
+import ./trial { Command }
 
 pub fn wait(edit app: App, ticks: Int) {
   for _ in 0..ticks { app.tick() }
@@ -9,20 +10,20 @@ pub fn wait(edit app: App, ticks: Int) {
 pub fn rest_at(edit app: App, kg: Int) {
   while app.shift.stage is :arriving { app.tick() }
   while app.shift.stage is :testing and app.shift.trial.ram.load < kg * 1000 {
-    steer_to(edit app, kg)
+    app.obey(order_to_reach(app, kg))
+    app.tick()
   }
 
   app.obey(:drive(:hold))
   while app.shift.stage is :testing and app.shift.trial.ram.speed != 0 { app.tick() }
 }
 
-// Presses for a tick if the ram could still stop at this load, and otherwise holds.
-fn steer_to(edit app: App, kg: Int) {
+// Presses if the ram could still stop at this load after a tick of that, and otherwise holds.
+pub fn order_to_reach(app: App, kg: Int) -> Command {
   var pressed = copy app.shift.trial.ram
   pressed.drive = :press
   pressed.tick()
-  app.obey(:drive(if pressed.resting_load() < (kg + 1) * 1000 { :press } else { :hold }))
-  app.tick()
+  :drive(if pressed.resting_load() < (kg + 1) * 1000 { :press } else { :hold })
 }
 
 // Leans the way that suits the next chair best, and has it rated at just this load.
@@ -35,7 +36,8 @@ pub fn earn_rating(edit app: App, kg: Int) {
 
   while app.shift.stage is :arriving or app.shift.trial.ram.lean != lean { app.tick() }
   while app.shift.stage is :testing and app.shift.trial.record.rating < kg {
-    steer_to(edit app, kg)
+    app.obey(order_to_reach(app, kg))
+    app.tick()
   }
 }
 
