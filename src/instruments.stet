@@ -8,7 +8,7 @@ import ./shift { Shift }
 import ./trial { Trial }
 
 const count_cells = 15
-const hurry_seconds = 6
+const urgent_seconds = 6
 
 pub fn run(take text: Text, style: tui.Style = palette.plain) -> Run { Run { text, style } }
 
@@ -73,16 +73,18 @@ fn show_load(ram: Ram, columns: Size) {
 }
 
 // The count is shown while the load is one that would raise the rating.
-fn show_rating(trial: Trial) {
+fn show_rating(trial: Trial, is_hurrying: Bool) {
   kg = whole_kg(trial.ram.load)
   is_counting = trial.is_counting()
   done = if is_counting { trial.record.ticks_counted(kg) * count_cells / count_ticks } else { 0 }
+  verb = if is_hurrying { "hurrying" } else { "counting" }
   line([
     run(" Rating "),
     run("{trial.record.rating} kg ".pad_start(7), palette.good),
     run("█".repeat(done), palette.good),
     run("·".repeat(count_cells - done), palette.faint),
-    run(if is_counting { " counting for {kg} kg" } else { "" }),
+    run(if is_counting { " {verb} for {kg} kg" } else { "" }),
+    run(if trial.can_hurry() and not is_hurrying { "  F hurries" } else { "" }, palette.faint),
   ])
 }
 
@@ -99,7 +101,7 @@ fn show_time_and_lean(trial: Trial) {
     run(" Time   "),
     run(
       "{seconds} s  ".pad_start(7),
-      if seconds <= hurry_seconds { palette.danger } else { palette.strong },
+      if seconds <= urgent_seconds { palette.danger } else { palette.strong },
     ),
   ]
 
@@ -123,9 +125,9 @@ fn show_advice(trial: Trial) {
 }
 
 // Takes four rows.
-pub fn show_gauges(trial: Trial, columns: Size) {
+pub fn show_gauges(trial: Trial, is_hurrying: Bool, columns: Size) {
   show_load(trial.ram, columns)
-  show_rating(trial)
+  show_rating(trial, is_hurrying)
   show_time_and_lean(trial)
   show_advice(trial)
 }

@@ -64,6 +64,7 @@ pub fn show_instructions(app: App) {
     show_key("Space", "hold the load")
     show_key("↓ or S", "back off")
     show_key("← → or A D", "lean back or forward, to move the strain to other joints")
+    show_key("F", "hurry the count, once the ram is at rest and holding")
     show_key("Enter", "lift the ram and sell the chair")
     ui.label("")
     ui.label("A joint softens before it breaks, and the graph curls off its dotted line.")

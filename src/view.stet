@@ -38,6 +38,7 @@ fn handle_keys(edit app: App) {
 
   if is_letter_pressed('p') { app.toggle_pause() }
   if is_letter_pressed('n') { app.start_next_shift() }
+  if is_letter_pressed('f') { app.hurry() }
   if ui.is_pressed(:enter) { app.confirm() }
   ui.on_event(event => {
     :key(key, :plain) = event else return false
@@ -47,7 +48,7 @@ fn handle_keys(edit app: App) {
   })
 }
 
-fn show_machine(shift: Shift, quota: Size?, columns: Size) {
+fn show_machine(shift: Shift, quota: Size?, is_hurrying: Bool, columns: Size) {
   instruments.show_header(shift, quota)
   ui.row(height: :fill, gap: 1, padding: (1, 0), () => {
     ui.canvas(width: :weighted(5), draw: (edit screen) => scene.draw(edit screen, shift))
@@ -58,7 +59,7 @@ fn show_machine(shift: Shift, quota: Size?, columns: Size) {
     verdict.show(shift.trial, outcome)
     ui.label(if shift.can_move_on() { " Enter move on  Q quit" } else { "" }, style: palette.faint)
   } else {
-    instruments.show_gauges(shift.trial, columns)
+    instruments.show_gauges(shift.trial, is_hurrying, columns)
     orders = if shift.trial.ram.drive is :lift {
       ""
     } else {
@@ -73,7 +74,7 @@ fn show_machine(shift: Shift, quota: Size?, columns: Size) {
 // that can be repeated. `size` is the terminal's own, since the one from `ui.with_size` is still
 // the old one for a tick that falls due at a resize.
 pub fn update(edit app: App, size: (Int, Int)) {
-  // The game moves on by one tick at most, and only when a timer of 50 ms has gone off.
+  // The game moves on by one beat at most, and only when a timer of 50 ms has gone off.
   claim before App.tick(_) { ui.every(_, 50ms) returned true }
   claim App.tick.calls.size <= 1
 
@@ -99,6 +100,8 @@ pub fn draw(app: App, size: (Int, Int)) {
     :opening | :paused => pages.show_instructions(app)
     :asking => pages.show_question(app)
     :playing if app.shows_report() => pages.show_report(app)
-    :playing => ui.with_size((columns, _) => show_machine(app.shift, app.quota(), columns))
+    :playing => ui.with_size((columns, _) => {
+      show_machine(app.shift, app.quota(), app.is_hurrying, columns)
+    })
   }
 }

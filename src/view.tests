@@ -194,13 +194,21 @@ test "once a chair is being sold, the gauges no longer offer to press on or to s
   expect rows[19].ends_with("↓ lifting")
 }
 
-// The screen invites a press just when the ram would obey, and Space stops it where the gauge says.
+// The screen invites a press or a hurry just when it would work, and Space stops the ram where the
+// gauge says.
 fn Game.check_offers(edit self) {
   rows = @screen().lines().map(row => "{row}")
   var pressed = copy @app
   pressed.obey(:drive(:press))
   would_press = pressed.shift.trial.ram.drive is :press
   expect rows[23].contains("↑ press") == would_press
+  var hurried = copy @app
+  hurried.hurry()
+  expect rows[20].ends_with("F hurries") == hurried.is_hurrying
+  expect hurried.is_hurrying
+    == (rows[19].ends_with("= holding")
+      and rows[20].contains("counting")
+      and not rows[22].contains("Time's up"))
   expect would_press or not (rows[22].contains("Press on") or rows[22].contains("Raise the load"))
 
   (_, some(promised)) = rows[19].cut_text("can stop at ") else {
@@ -352,7 +360,9 @@ fn shift_of_one(kind: Design, frame_seed: u64, flaw_seed: u64) -> Shift {
 fn styled_screen(shift: Shift, quota: Size? = none) -> List<List<tui.Run>> {
   var session = ui.Session.new((80, 24))
   session
-    .render((edit provider) => with ui.View = edit provider { show_machine(shift, quota, 80) })
+    .render((edit provider) => with ui.View = edit provider {
+      show_machine(shift, quota, false, 80)
+    })
     .runs()
 }
 
@@ -767,7 +777,7 @@ test "any keys can be played on a screen of any size" (
   rows: u8,
   moves: List<(u8, u8)>,
 ) {
-  keys = [up, up, " ", down, left, right, "\r", "p", "n", "x"]
+  keys = [up, up, " ", down, left, right, "\r", "p", "n", "f", "x"]
   var game = Game.of(App(seed), (Int(columns), Int(rows) % 64))
   game.play("\r", 0)
   for (key, ticks) in moves.first_items(24) {
@@ -941,4 +951,160 @@ test "the longest header fits" {
   header = styled_screen(late, 2150)[0].map(run => run.text).join("")
   expect header.trim()
     == "Chair 8 of 8  Cantilever chair  $ $ $ $ $ $ $ h   Takings $2100 of $2150 quota"
+}
+
+// Starts shift 1, and brings the ram to rest at this load.
+fn Game.resting_at(kg: Int) -> Game {
+  var game = Game(1)
+  player.rest_at(edit game.app, kg)
+  game
+}
+
+fn Game.rating_line(edit self) -> Text { @screen().lines()[20].words().list().join(" ") }
+
+// Lets beats of the clock pass until the screen shows the text, and returns how long that took.
+fn Game.time_until(edit self, text: Str) -> Duration {
+  for beats in 0..100 {
+    if @screen().contains(text) { return 50ms * beats }
+    @play("", 1)
+  }
+
+  panic("the screen never showed {text}, but {@screen()}")
+}
+
+fn Game.ticks_in_a_second(edit self) -> Int {
+  before = @app.shift.trial.readings.size
+  @play("", 20)
+  @app.shift.trial.readings.size - before
+}
+
+test "F hurries a count, which ends as it would have, and the game goes on at its usual speed" {
+  var game = Game.resting_at(40), waited = Game.resting_at(40)
+  expect game.rating_line().ends_with(" counting for 40 kg F hurries")
+  game.play(each("f", "F"), 0)
+  expect game.rating_line().ends_with(" hurrying for 40 kg")
+
+  // The count began 6 ticks before the ram came to rest, which leaves 54.
+  game.play("", 6)
+  expect game.rating_line().ends_with(" █████████······ hurrying for 40 kg")
+  expect game.time_until("Rating  40 kg") == 250ms
+  expect waited.time_until("Rating  40 kg") == 2700ms
+  expect game.app.shift == waited.app.shift and game.screen() == waited.screen()
+  expect game.ticks_in_a_second() == 20
+  game.play("\r", 20)
+  expect game.screen().contains("Rated 40 kg, and sold for $40.")
+}
+
+test "a chair that has been creaking is hurried at full speed, right up to its limit" {
+  var game = Game.resting_at(70)
+  _ = game.time_until("Rating  70 kg")
+  expect game.screen().contains("The joint at the front leg is softening.")
+  kg = each(80, 84)
+  player.rest_at(edit game.app, kg)
+  game.play("f", 0)
+  expect game.time_until("Rating  {kg} kg") <= 600ms
+  game.play("\r", 40)
+  expect game.screen().contains("sold for ${kg}.")
+}
+
+fn Game.expect_f_to_do_nothing(edit self) {
+  (before, screen) = (copy @app, @screen())
+  @play("fF", 0)
+  expect @app == before and @screen() == screen and not screen.contains("F hurries")
+}
+
+test "F does nothing before the ram is at rest in a count, or after, and isn't remembered" {
+  var game = Game(1), waited = Game.resting_at(40)
+  while game.app.shift.trial.readings.size < waited.app.shift.trial.readings.size {
+    game.expect_f_to_do_nothing()
+    game.app.obey(player.order_to_reach(game.app, 40))
+    game.play("", 1)
+  }
+
+  expect game.time_until("Rating  40 kg") == waited.time_until("Rating  40 kg")
+  game.expect_f_to_do_nothing()
+}
+
+test "F does nothing on a pause, the question, the notice, a verdict or the report" {
+  var game = Game.resting_at(40)
+  match each("pause", "question", "notice", "verdict", "report") {
+    "pause" => game.play("p", 0)
+    "question" => game.play("q", 0)
+    "notice" => game.resize((79, 24))
+    "verdict" => game.skip(up, 700)
+    else => game.finish_shift()
+  }
+
+  _ = game.screen()
+  game.expect_f_to_do_nothing()
+}
+
+test "a pause ends a hurry, and F is offered again" {
+  var game = Game.resting_at(40)
+  game.play("f", 4)
+  if each("p", "q", none) is some(key) {
+    game.play(key, 10)
+  } else {
+    game.resize((80, 23))
+    game.play("", 10)
+    game.resize((80, 24))
+  }
+
+  game.play("\r", 0)
+  expect game.rating_line().ends_with(" counting for 40 kg F hurries")
+  expect game.ticks_in_a_second() == 20
+}
+
+test "an order ends a hurry, and does its usual job" {
+  var game = Game.resting_at(20)
+  if each(false, true) { game.skip("", 60) }
+  player.rest_at(edit game.app, 40)
+  var waited = Game.of(game.app)
+  game.play("f", 4)
+  waited.play("", 20)
+  key = each(up, down, left, right, " ", "\r", "w", "a", "s", "d")
+  game.play(key, 10)
+  waited.play(key, 10)
+  expect game.app.shift == waited.app.shift and game.screen() == waited.screen()
+}
+
+test "a hurry ends when the time runs out, and the ram lifts at its usual speed" {
+  var game = Game(1)
+  game.skip("", 580 - Game.resting_at(40).app.shift.trial.readings.size)
+  player.rest_at(edit game.app, 40)
+  expect game.app.shift.trial.ticks_left() == 20
+  var waited = Game.of(game.app)
+  game.play("f", 0)
+  expect game.time_until("Time's up") == 200ms and waited.time_until("Time's up") == 1s
+  game.expect_f_to_do_nothing()
+  expect game.time_until("Its weakness") == waited.time_until("Its weakness")
+  expect game.screen() == waited.screen()
+}
+
+test "holding F down, or pressing a key with no job, changes neither this count nor the next" {
+  var game = Game.resting_at(40), once = Game.resting_at(40)
+  once.play("f", 7)
+  key = each("f", "n", "y", "x")
+  game.play("f", 0)
+  for _ in 0..9 {
+    game.session.advance(37ms)
+    game.play(key, 0)
+  }
+
+  game.session.advance(17ms)
+  expect game.screen() == once.screen()
+  expect game.time_until("Rating  40 kg") == once.time_until("Rating  40 kg")
+  game.skip("\r", 40)
+  game.move_on()
+  player.rest_at(edit game.app, 40)
+  expect game.screen().contains("Chair 2 of 8") and game.ticks_in_a_second() == 20
+}
+
+test "the instructions list F, and are whole at 80 by 24 in a career" {
+  var game = if each(false, true) { Game.career(1) } else { Game.of(App(1)) }
+  rows = game.rows().filter(row => not row.is_empty())
+  expect rows.any(row => row.starts_with("F ") and row.contains("hurry the count"))
+  expect rows[0].starts_with("╭ The Chair Testing Machine")
+  expect rows[rows.size - 2] == "Enter play  P pause  Q quit"
+  expect rows[rows.size - 1].count("─") == 76
 }
