@@ -96,6 +96,25 @@ test "by the clock, the count is three seconds and the belt waits for thirty" {
   expect film.time_of("Time's up") - film.time_of("Time    29 s") == 29s
 }
 
+test "by the clock, a hurried count takes 0.6 seconds at most, and then a second is a second" {
+  Stdin.after(1s, "\rw")
+  Stdin.after(2825ms, " ")
+  for at in 0..each(1, 10, 60) { Stdin.after(3810ms + 33ms * at, "f") }
+  film = Film("1", 8s)
+  expect film.time_of("Rating  32 kg") - film.time_of("hurrying for 32 kg") == 590ms
+  expect film.time_of("Time    23 s") - film.time_of("Time    24 s") == 1s
+}
+
+test "by the clock, a sudden overload in a hurry still creaks for over a second" {
+  // This chair holds 300 kg leaning forward, but only 91 kg leaning back.
+  Stdin.after(1s, "\rdddw")
+  Stdin.after(7s, " ")
+  Stdin.after(8100ms, "aaaaaaf")
+  film = Film("9", 12s)
+  expect film.time_of("hurrying") < film.time_of("Creak!")
+  expect film.time_of("WRECKED") - film.time_of("Creak!") == 1050ms
+}
+
 test "by the clock, a chair that's being pressed waits while the terminal is small, and after" {
   Stdin.after(1s, "\rw")
   Terminal.after(3s, 80, 4)

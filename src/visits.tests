@@ -85,6 +85,25 @@ test "a sale is kept from the moment that it's shown, and an unloaded chair arri
   })
 }
 
+test "a hurried chair's sale is kept, and one that's left in a hurry is abandoned" {
+  scenarios.run(main.main, autostart: false, () => {
+    var player = start_career()
+    expect player.screen().contains("hurry the count")
+    player.press("\rw", "can stop at 40")
+    player.press(" ", "F hurries")
+    player.press("f", "hurrying for 40 kg")
+    is_sold = each(true, false)
+    if is_sold {
+      player.press("", "Rating  40 kg")
+      player.press("\r", "Takings $40 of $550 quota")
+    }
+
+    player.leave("qy")
+    player = come_back()
+    player.press("\r", if is_sold { "Takings $40 of $550 quota" } else { "ABANDONED" })
+  })
+}
+
 test "a loaded chair is abandoned, however the player leaves it" {
   scenarios.run(main.main, autostart: false, () => {
     sell_first_chair().leave("kill")
