@@ -2,7 +2,7 @@
 import bytes { Bytes }
 import ./career { Career, Settlement }
 import ./shift { Bookmark, Shift }
-import ./trial { Command }
+import ./trial { Command, Trial }
 import ./warning { Warnings }
 
 // The instructions are shown at the opening and during a pause. `asking` is a pause in which the
@@ -34,6 +34,17 @@ pub type App {
   // No shift runs unseen.
   claim @has_room or @mode is not :playing or @shift.stage is :over
 
+  // A hurry lasts only while the game is running, and the ram is at rest in a count with time left.
+  claim if @is_hurrying {
+    @mode is :playing and @shift.stage is :testing and is_resting_in_count(@shift.trial)
+  }
+
+  // Hurried or not, the joint that wrecks a chair was marked for 21 beats, which is over a second.
+  claim @warnings.are_in_hand(@shift.trial.joints)
+  claim if @shift.trial.outcome is some(:wrecked(at)) {
+    at < @warnings.beats.size and @warnings.beats[at] >= 21
+  }
+
   // Nothing has been played at the opening, so there's nothing to lose by quitting there.
   claim if @mode is :opening {
     @shift.stage is not :testing
@@ -59,6 +70,14 @@ pub type App {
   claim every method {
     if @seed == old @seed { @shift.follows(old @shift) }
   }
+
+pub spec fn is_resting_in_count(trial: Trial) -> Bool {
+  trial.outcome is none
+    and trial.ram.drive is :hold
+    and trial.ram.speed == 0
+    and trial.ram.load >= 1000 * (trial.record.rating + 1)
+    and trial.readings.size < 600
+}
 
 // All that's kept of a career between runs.
 pub data Progress {
@@ -162,22 +181,58 @@ pub fn App.ask_to_quit(edit self) {
 }
 
 pub fn App.hurry(edit self) {
+  claim @is_hurrying == (@mode is :playing and is_resting_in_count(@shift.trial))
+  claim identical(@shift, old @shift) and @mode == old @mode and @warnings == old @warnings
+
   if @is_running() and @shift.trial.can_hurry() { @is_hurrying = true }
+}
+
+fn a_tick_later(shift: Shift) -> Shift {
+  var later = copy shift
+  later.tick()
+  later
+}
+
+// The shift as it would be if the player had just waited for this many ticks.
+spec fn after_waiting(shift: Shift, ticks: Int) -> Shift {
+  if ticks <= 0 { shift } else { a_tick_later(after_waiting(shift, ticks - 1)) }
 }
 
 // Moves the game on by a beat.
 pub fn App.tick(edit self) {
   claim if old @mode is not :playing or old @shift.stage is :over {
     identical(self, old self)
+  } else if not old @is_hurrying {
+    @shift.is_next_tick(old @shift) and not @is_hurrying
   } else {
-    @shift.is_next_tick(old @shift)
+    // Hurrying earns nothing and costs nothing.
+    1 <= @shift.trial.readings.size - old @shift.trial.readings.size <= 5
+      and identical(
+        @shift,
+        after_waiting(old @shift, @shift.trial.readings.size - old @shift.trial.readings.size),
+      )
+  }
+
+  // A joint's warning grows by one in each beat that begins with it soft, and starts again
+  // otherwise.
+  claim if old @mode is :playing and old @shift.stage is not :over {
+    every at, joint in old @shift.trial.joints {
+      @warnings.beats[at] == if joint.softness > 0 { old @warnings.beats[at] + 1 } else { 0 }
+    }
   }
 
   if not @is_running() { return }
   @warnings.count_beat(@shift.trial.joints)
   @shift.tick()
   if not @is_hurrying { return }
-  for _ in 1..hurried_ticks {
+  for done in 1..hurried_ticks {
+    invariant identical(@shift, after_waiting(old @shift, done))
+    invariant @shift.trial.readings.size == old @shift.trial.readings.size + done
+    invariant @shift.follows(old @shift) and @shift.stage is :testing | :verdict
+    invariant identical(@shift.chairs, old @shift.chairs)
+    invariant @warnings.beats.size == @shift.trial.joints.size
+    invariant @warnings.are_in_hand(@shift.trial.joints)
+
     if not @shift.trial.can_hurry() or not @warnings.can_spare_a_tick(@shift.trial.joints) { break }
     @shift.tick()
   }
@@ -186,7 +241,7 @@ pub fn App.tick(edit self) {
 }
 
 pub fn App.obey(edit self, command: Command) {
-  claim @shift.is_same_tick(old @shift)
+  claim @shift.is_same_tick(old @shift) and not @is_hurrying
   claim if old @mode is not :playing { identical(self, old self) }
 
   @is_hurrying = false
@@ -211,7 +266,7 @@ pub fn App.start_next_shift(edit self) {
 // Does what Enter does, which is to go on to whatever comes next. It stops at the report, since the
 // key may still be held from the last verdict.
 pub fn App.confirm(edit self) {
-  claim @shift.is_same_tick(old @shift)
+  claim @shift.is_same_tick(old @shift) and not @is_hurrying
 
   // Going back to play doesn't also sell the chair or dismiss its verdict.
   claim if old @mode is not :playing { identical(@shift, old @shift) }

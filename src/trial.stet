@@ -43,6 +43,7 @@ pub type Trial {
 
   // A wreck's broken joint was soft for the 24 ticks before the one in which it broke.
   claim if @outcome is some(:wrecked(at)) { at < @joints.size and @joints[at].soft_ticks >= 25 }
+  claim if @outcome is some(:wrecked(at)) { @joints[at].softness == 1000 }
 
   // Those ticks really passed, and the instruments read soft in each of them.
   claim every joint in @joints { ends_soft(@readings, joint.soft_ticks) }
@@ -166,6 +167,7 @@ pub fn Trial.tick(edit self) {
   // A joint's warning is counted in these ticks, so it can't skip any.
   claim @joints.size == old @joints.size
   claim every at, before in old @joints { @joints[at].soft_ticks <= before.soft_ticks + 1 }
+  claim every at, before in old @joints { @joints[at].softness <= before.softness + 40 }
 
   // A chair only breaks at a joint that's overloaded.
   claim if old @outcome is none and @outcome is some(:wrecked(at)) {

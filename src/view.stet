@@ -78,6 +78,13 @@ pub fn update(edit app: App, size: (Int, Int)) {
   claim before App.tick(_) { ui.every(_, 50ms) returned true }
   claim App.tick.calls.size <= 1
 
+  // So only time can add to a warning.
+  claim if App.tick never called { app.warnings == old app.warnings }
+
+  // Only F starts a hurry.
+  claim if app.is_hurrying and not old app.is_hurrying { App.hurry called }
+  claim before App.hurry(_) { is_letter_pressed('f') returned true }
+
   // Nothing happens to a shift in a terminal that's too small, and it isn't left running.
   claim app.has_room == (size.0 >= 80 and size.1 >= 24)
   claim if size.0 < 80 or size.1 < 24 { identical(app.shift, old app.shift) }
