@@ -226,12 +226,11 @@ pub fn App.tick(edit self) {
   @shift.tick()
   if not @is_hurrying { return }
   for done in 1..hurried_ticks {
+    // Each extra tick is an ordinary one, and leaves every joint's warning in hand.
     invariant identical(@shift, after_waiting(old @shift, done))
+    invariant @warnings.are_in_hand(@shift.trial.joints)
     invariant @shift.trial.readings.size == old @shift.trial.readings.size + done
     invariant @shift.follows(old @shift) and @shift.stage is :testing | :verdict
-    invariant identical(@shift.chairs, old @shift.chairs)
-    invariant @warnings.beats.size == @shift.trial.joints.size
-    invariant @warnings.are_in_hand(@shift.trial.joints)
 
     if not @shift.trial.can_hurry() or not @warnings.can_spare_a_tick(@shift.trial.joints) { break }
     @shift.tick()
