@@ -1,7 +1,7 @@
 # Notes
 
 ## Open questions
-- Is it right for a hurry to wait for a warning? At five times the speed, a joint could go from sound to broken in a quarter of a second, as after a change of lean. Rule 1 outranks that speed, so a hurry drops to the usual speed for as long as it takes to keep a second's warning in hand. It goes by how soft a joint is and how long it's been marked, and not by whether it will break, since one more key could break it. Such a count can take about 1.4 seconds.
+- Is it right for a hurry to wait for a warning? At five times the speed, a joint could go from sound to broken in a quarter of a second, as after a change of lean. Rule 1 outranks that speed, so a hurry drops to the usual speed for as long as it takes to keep a second's warning in hand. It goes by how soft a joint is and how long it's been marked, and not by whether it will break, since one more key could break it. One such joint can stretch a count to about 1.4 seconds.
 
 ## Rules that must always hold
 1. No chair breaks without warning. The joint that breaks has been marked as soft for at least a second by the clock, even in a hurry, and the graph has left its dotted line.
