@@ -1,7 +1,7 @@
 # Notes
 
 ## Open questions
-- Is it right for a hurry to wait for a warning? At five times the speed, a joint could go from sound to broken in a quarter of a second, as after a change of lean. Rule 1 outranks that speed, so a hurry drops to the usual speed for as long as it takes to keep a second's warning in hand. It goes by how soft a joint is and how long it's been marked, and not by whether it will break, since one more key could break it. One such joint can stretch a count to about 1.4 seconds.
+None.
 
 ## Rules that must always hold
 1. No chair breaks without warning. The joint that breaks has been marked as soft for at least a second by the clock, even in a hurry, and the graph has left its dotted line.
@@ -27,6 +27,7 @@
 - A load that's rising still earns a rating, which is the lowest load of the last three seconds.
 - F works while the load's gauge says "holding", the rating line is counting and there's time left, even if the lean is still on its way. At any other time it does nothing, and isn't remembered.
 - A hurry ends when the rating reaches the load, the time runs out, the chair has an outcome or the game pauses. So it does at any order to the ram, even one that changes nothing, such as Space.
+- A hurry waits for a warning: it drops to the usual speed for as long as it takes to keep a second's warning in hand. It goes by how soft a joint is and how long it's been marked, and not by whether it will break, since one more key could break it. One such joint can stretch a count to about 1.4 seconds.
 - The rating line still says "hurrying" while a hurry waits for a warning, and the hurry picks up again by itself.
 - Selling can't be undone, and a chair can still break while the ram reverses. Before there's a rating, Enter only backs off.
 - When the time runs out, the ram lifts as it does for a sale. A chair with no rating leaves unsold, rated 0.
@@ -53,4 +54,5 @@
 - A shift is settled when its report comes up. From then on, the instructions give the new till and best week too.
 - A week can score $0, and that counts as a best week. The best takings include those of a shift that got me sacked.
 - A save fails if the career's file has been moved, removed or replaced during play. What couldn't be saved isn't shown, so a chair whose outcome couldn't be saved is abandoned.
+- A career's chairs may be practiced with `--seed`, outside the career. That isn't a second go under rule 11.
 - No career is started if there's no terminal to play it on.
