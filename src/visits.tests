@@ -1,4 +1,5 @@
 // These tests leave a career and come back to it, by running the real main on a simulated machine.
+import io
 import tasks
 import extra/tui
 import server/scenarios { HostProcess, becomes_true, main_host, start_command }
@@ -239,5 +240,55 @@ test "whatever fails, the file opens, and what was shown stands" {
     header = player.screen().lines()[0]
     if shown.contains("WRECKED") { expect header.contains(" x h h h h h h h ") }
     if shown.contains("can stop at") { expect not header.contains(" h h h h h h h h ") }
+  })
+}
+
+fn contents_of(path: Str) -> List<u8> {
+  scenarios.read_file_bytes(path) else panic("there's no {path}")
+}
+
+// Writes over a file in place, as `cp` does.
+fn copy_over(path: Str, contents: [u8]) {
+  main_host().run_function(() => {
+    file = io.open_to_write("./{path}") catch e { panic("{e}") }
+    file.resize(0) catch e { panic("{e}") }
+    file.write_at(0, contents) catch e { panic("{e}") }
+  })
+}
+
+test "what's copied over an open career is left as it is, and the next save ends the game" {
+  scenarios.run(main.main, autostart: false, () => {
+    var first = Player("--career other --seed 1")
+    first.press("\rw", "can stop at 40")
+    first.press(" ", "Rating  40 kg")
+    first.press("\r", "SOLD")
+    first.leave("qy")
+
+    var player = Player("--career career --seed 77")
+    player.press("\r", "29 s")
+    is_career = each(true, false)
+    copied = if is_career { contents_of("other") } else { List.filled(512, u8('x')) }
+    copy_over("career", copied)
+    player.process.type_text("w")
+    player.expect_refusal("can't save")
+    expect contents_of("career") == copied
+    if not is_career { return }
+
+    player = come_back()
+    expect player.screen().contains("shift 1 ")
+    player.press("\r", "Takings $40 ")
+  })
+}
+
+test "a career that's copied out and back plays on" {
+  scenarios.run(main.main, autostart: false, () => {
+    var player = Player("--career career --seed 77")
+    player.press("\r", "29 s")
+    copy_over("career", contents_of("career"))
+    player.press("w", "can stop at")
+    player.leave("qy")
+    expect player.process.exit_code() == 0
+    player = come_back()
+    player.press("\r", "ABANDONED")
   })
 }
