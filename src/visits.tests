@@ -292,3 +292,62 @@ test "a career that's copied out and back plays on" {
     player.press("\r", "ABANDONED")
   })
 }
+
+// What someone else may do to the file while a game has it open.
+type Meddling =
+  | nothing
+  | put_back_first_save
+  | put_career(Progress)
+  | set_byte(u16, u8)
+  | resize(u16)
+  | remove
+
+// Returns what's at the file's name afterward.
+fn meddle(meddling: Meddling, first_save: [u8]) -> List<u8>? {
+  var contents = contents_of("career")
+  match meddling {
+    :nothing => {}
+    :put_back_first_save => contents = copy first_save
+    :put_career(progress) => {
+      main_host().run_function(() => career_file.create("other", progress))
+      contents = contents_of("other")
+    }
+    :set_byte(at, byte) => contents[Int(at) % contents.size] = byte
+    :resize(size) => {
+      contents.truncate(Int(size) % 1024)
+      contents.grow_to(Int(size) % 1024, 0)
+    }
+    :remove => {
+      main_host().run_function(() => io.remove("career"))
+      return none
+    }
+  }
+
+  copy_over("career", contents)
+  contents
+}
+
+test "whatever is done to the file, a save replaces only what this game last saved" (
+  meddling: Meddling,
+  is_loaded: Bool,
+) {
+  scenarios.run(main.main, autostart: false, () => {
+    var player = start_career()
+    first_save = contents_of("career")
+    player.press("\r", "Chair 1 of 8")
+    if is_loaded { player.press("w", "can stop at") }
+    last_save = contents_of("career")
+    left = meddle(meddling, first_save)
+
+    // The next save is of the chair's first load, or else of its wreck.
+    if left == last_save {
+      player.press("w", if is_loaded { "WRECKED" } else { "can stop at" })
+      expect contents_of("career") != last_save
+    } else {
+      player.process.type_text("w")
+      _ = player.process.wait_for_exit(5s)
+      expect scenarios.read_file_bytes("career") == left
+      player.expect_refusal("can't save")
+    }
+  })
+}
