@@ -20,6 +20,7 @@ None.
 14. However the program ends, a career's file still opens, and has every outcome that I've been shown.
 15. Hurrying earns nothing and costs nothing. The chair's rating, its outcome and its time left are just what they'd be if I had waited.
 16. Until I press F, the game runs at its usual speed.
+17. A save never overwrites contents that this game didn't open or write.
 
 ## Other rules
 - The ram's load goes up to 300 kg. A chair that could hold more has its limit shown as 300+.
@@ -53,6 +54,6 @@ None.
 - If I leave after the last chair's verdict, I come back to the report.
 - A shift is settled when its report comes up. From then on, the instructions give the new till and best week too.
 - A week can score $0, and that counts as a best week. The best takings include those of a shift that got me sacked.
-- A save fails if the career's file has been moved, removed or replaced during play. What couldn't be saved isn't shown, so a chair whose outcome couldn't be saved is abandoned.
+- A save fails if the career's file has been moved, removed, replaced or changed during play. Writing the same bytes back in place is no change, but a new file at its name is one, even with the same bytes, since it doesn't have the game's lock. What couldn't be saved isn't shown, so a chair whose outcome couldn't be saved is abandoned.
 - A career's chairs may be practiced with `--seed`, outside the career. That isn't a second go under rule 11.
 - No career is started if there's no terminal to play it on.

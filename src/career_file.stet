@@ -19,6 +19,7 @@ pub table Problem | message: LogLine {
   in_use          | "the file is in use by another game"
   already_started | "the file exists already, and --seed is only for a new career"
   replaced        | "the file has been replaced"
+  changed         | "the file has been changed since this game saved it"
 }
 
 pub Problem is Shown {
@@ -59,28 +60,48 @@ pub fn create(path: Path, progress: Progress) { io.save_new(path, encode(progres
 pub fn open(path: Path) -> (CareerFile, Progress) {
   locked = io.open_to_write(path, create: false)
   locked.lock(0s) catch io.Error { reason: :busy, .. } { fail Problem.in_use }
-  progress = decode(read_start(locked))
+  contents = read_start(locked)
+  progress = decode(contents)
   file = CareerFile { path, locked }
 
   // This shows that saving works, and syncs anything that a killed game wrote but didn't sync.
-  file.save(progress)
+  file.replace(contents, encode(progress))
   (file, progress)
 }
 
-// The progress is on the disk when this returns. If it fails, the file keeps the last good save.
-pub fn CareerFile.save(self, progress: Progress) {
+// `last` is what this game last saved, and nothing else is ever written over. The progress is on
+// the disk when this returns. If it fails, the file keeps what it had.
+pub fn CareerFile.save(self, last: Progress, progress: Progress) {
+  @replace(encode(last), encode(progress))
+}
+
+fn CareerFile.replace(self, last_good: [u8], contents: [u8]) {
   // Writing through `locked` would succeed even if the file had been removed.
   file = io.open_to_write(@path, create: false)
   if not file.stat().is_same_file(@locked.stat()) { fail Problem.replaced }
-  last_good = read_start(file)
-  if last_good.size != file_size { fail Problem.replaced }
+  if read_start(file) != last_good { fail Problem.changed }
 
-  overwrite(file, encode(progress)) catch e {
-    // Some of it may have been written, so put that back, by a handle that hasn't failed. The
-    // first failure is the one to report.
-    overwrite(@locked, last_good) catch _ {}
+  overwrite(file, contents) catch e {
+    // Some of it may have been written, so put that back, by a handle that hasn't failed. A disk
+    // can take long to fail, so someone else may have written since. The first failure is the one
+    // to report.
+    is_ours = is_mix_of(read_start(@locked), last_good, contents) catch _ { true }
+    if is_ours {
+      overwrite(@locked, last_good) catch _ {}
+    }
+
     fail e
   }
+}
+
+// Whether writing part of one save over another could have left these bytes.
+fn is_mix_of(found: [u8], before: [u8], after: [u8]) -> Bool {
+  if found.size != file_size { return false }
+  for at, byte in found {
+    if byte != before[at] and byte != after[at] { return false }
+  }
+
+  true
 }
 
 fn overwrite(file: io.File, contents: [u8]) {

@@ -1,4 +1,5 @@
 import system { FakeDisk }
+import tasks
 import ./career { Career }
 import ./shift { Bookmark }
 
@@ -58,7 +59,7 @@ test "only one game has the file open, before a save and after it" {
   create("career", first)
   (file, _) = open("career")
   expect reopen() fails Problem.in_use
-  file.save(second)
+  file.save(first, second)
   expect reopen() fails Problem.in_use
   _ = take file
   expect reopen() == second
@@ -68,9 +69,9 @@ test "a save fails if the file has been removed or replaced, and writes nothing"
   create("career", first)
   (file, _) = open("career")
   io.remove("career")
-  expect file.save(second) fails io.Error { reason: :missing, .. }
+  expect file.save(first, second) fails io.Error { reason: :missing, .. }
   create("career", first)
-  expect file.save(second) fails Problem.replaced
+  expect file.save(first, second) fails Problem.replaced
   expect reopen() == first
 }
 
@@ -78,7 +79,7 @@ test "a save whose write or sync fails keeps the last good one" {
   create("career", first)
   (file, _) = open("career")
   Fs.failing_changes = [each(0, 1)]
-  expect file.save(second) fails io.Error { .. }
+  expect file.save(first, second) fails io.Error { .. }
   _ = take file
   expect Fs.files["career"] == encode(first)
   Disk.restart(each(0..4))
@@ -89,8 +90,26 @@ test "a save that's written only in part keeps the last good one" {
   create("career", first)
   (file, _) = open("career")
   Fs.max_file_size = each(0, 60, 511)
-  expect file.save(second) fails io.Error { reason: :too_large, .. }
+  expect file.save(first, second) fails io.Error { reason: :too_large, .. }
   expect Fs.files["career"] == encode(first)
+}
+
+test "a save that fails isn't undone over what was copied there meanwhile" {
+  run_as_written()  // The copy has to come during the sync.
+  create("career", first)
+  (file, _) = open("career")
+  copied = encode(Progress { seed: 77 })
+  Fs.failing_syncs = 1
+  _ = tasks.all(
+    () => { expect file.save(first, second) fails io.Error { .. } },
+    () => {
+      while Fs.files["career"] == encode(first) { _ = tasks.sleep(0s) }
+      expect Fs.files["career"] == encode(second)
+      Fs.write_file("career", copied)
+    },
+  )
+
+  expect Fs.files["career"] == copied
 }
 
 test "a power cut leaves the old save or the new, and the new once the save has returned" {
@@ -98,7 +117,7 @@ test "a power cut leaves the old save or the new, and the new once the save has 
   (file, _) = open("career")
   Disk.power_loss_after = each(0..4)
   var is_saved = true
-  file.save(second) catch _ { is_saved = false }
+  file.save(first, second) catch _ { is_saved = false }
   _ = take file
   Disk.restart(each(0..10))
   found = reopen()

@@ -26,7 +26,8 @@ const time_to_stop = 5s
 
 type Failure { message: LogLine }
 
-// `saved` is what the career's file holds, and `failure` is why a save has ended the game.
+// `saved` is what was last saved in the career's file, and `failure` is why a save has ended the
+// game.
 type State { app: App, saved: Progress?, failure: Failure? = none }
 
 fn first_seed(options: Options) -> u64 { options.seed else u64(Random.below(random_shifts)) }
@@ -50,14 +51,17 @@ fn save_changes(edit state: State, file: CareerFile) {
   claim identical(state.app, old state.app)
   claim if succeeds { state.saved == state.app.progress() }
   claim if state.saved != old state.saved {
-    any CareerFile.save(_, written) returned _ { state.saved == written }
+    any CareerFile.save(_, last, written) returned _ {
+      old state.saved == last and state.saved == written
+    }
   }
 
-  progress = state.app.progress() else panic("a file is only opened for a career")
-  if state.saved == progress { return }
+  (some(saved), some(progress)) =
+    (state.saved, state.app.progress()) else panic("a file is only opened for a career")
+  if saved == progress { return }
 
   // A signal mustn't cut a save short.
-  as_cleanup(() => file.save(progress))
+  as_cleanup(() => file.save(saved, progress))
   state.saved = progress
 }
 
