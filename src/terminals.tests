@@ -1,0 +1,177 @@
+// These tests run the real main on terminals that don't keep up. Time is simulated.
+import sockets { FakeSignals }
+import system { FakeDisk, FakeEnv, FakeLog }
+import tasks
+import unix { FakeTerminal }
+import extra/tui
+import ./main
+
+with Env = FakeEnv.new(),
+  Fs, Disk, FileInfo, FileControl = FakeDisk.new(),
+  Log = FakeLog.new(),
+  Signals = FakeSignals.new(),
+  Terminal = FakeTerminal.new(),
+  Wire = Buffers {}
+
+const wire_changed = tasks.Notify.new()
+
+// What's on its way between the game and the terminal. A write waits while `output` is full.
+type Buffers { output: List<u8> = [], capacity: Size = 16_000, input: List<u8> = [] }
+
+shared port Wire = Buffers {
+  has_room,
+  set_capacity,
+  put_output,
+  take_output,
+  put_input,
+  take_input,
+}
+
+fn Buffers.has_room(self) -> Bool { @output.size < @capacity }
+
+fn Buffers.set_capacity(edit self, capacity: Size) {
+  @capacity = capacity
+  wire_changed.wake_all()
+}
+
+fn Buffers.put_output(edit self, bytes: [u8]) { @output.extend(bytes) }
+
+fn Buffers.take_output(edit self, max_bytes: Size) -> List<u8> {
+  rest = @output.split_off(min(max_bytes, @output.size))
+  wire_changed.wake_all()
+  replace(edit @output, rest)
+}
+
+fn Buffers.put_input(edit self, bytes: [u8]) {
+  @input.extend(bytes)
+  wire_changed.wake_all()
+}
+
+fn Buffers.take_input(edit self) -> List<u8>? {
+  if @input.is_empty() { none } else { replace(edit @input, []) }
+}
+
+// The game's end of the wire.
+type Plug {}
+
+Plug is Stdout {
+  fn write(self, data: [u8]) { Wire.put_output(data) }
+
+  fn flush(self) -> Stdout.flush { :done }
+
+  fn write_unbuffered(self, data: [u8], _more_ms: Int) -> Stdout.write_unbuffered {
+    if not wire_changed.wait_until(() => Wire.has_room()) { return :canceled }
+    Wire.put_output(data)
+    :done
+  }
+}
+
+Plug is Stdin {
+  fn read(self, _max_bytes: Int) -> Stdin.read {
+    :ok(bytes) = wire_changed.wait_for_item(() => Wire.take_input()) else return :canceled
+    :ok(bytes)
+  }
+
+  fn read_into(self, edit _into: [u8]) -> Stdin.read_into { panic("the game doesn't call this") }
+
+  fn open_file(self) -> Stdin.open_file { :stream }
+
+  fn stat_file(self) -> Stdin.stat_file { :stream }
+}
+
+// The player's end of the wire. Every `step`, the terminal reads all that it can.
+type Seat { is_reading: Bool = true, pane: tui.Pane = tui.Pane.new(80, 24, 0), screen: Text = "" }
+
+const step = 10ms
+const pause_page = "hidden weak joint"
+
+fn Seat.read_output(edit self) {
+  output = Wire.take_output(1_000_000)
+  if output.is_empty() { return }
+  _ = @pane.push(output)
+  @screen = @pane.frame(0).text()
+}
+
+fn Seat.wait(edit self, time: Duration) {
+  for _ in 0..time.ms() / step.ms() {
+    if tasks.sleep(step) is not :woke { panic("the game has ended") }
+    if @is_reading { @read_output() }
+  }
+}
+
+// Types the keys, and returns how long it then takes for the screen to show the text.
+fn Seat.press(edit self, keys: Str, text: Str) -> Duration {
+  start = Clock.monotonic()
+  Wire.put_input(keys)
+  while not @screen.contains(text) {
+    if Clock.monotonic() - start > 30s { panic("the screen never showed {text}, but {@screen}") }
+    @wait(step)
+  }
+
+  Clock.monotonic() - start
+}
+
+// Stops the terminal's output for this long, as `tcflow` does, and types the keys meanwhile.
+fn Seat.freeze(edit self, time: Duration, keys: Str = "") {
+  Wire.set_capacity(0)
+  @wait(100ms)
+  Wire.put_input(keys)
+  @wait(time - 100ms)
+  Wire.set_capacity(Buffers {}.capacity)
+}
+
+fn Seat.stop_reading(edit self, time: Duration) {
+  @is_reading = false
+  @wait(time)
+  @is_reading = true
+}
+
+fn Seat.number_after(self, label: Str) -> Int? {
+  (try (try @screen.cut_text(label).1).words().first()).to_int()
+}
+
+fn Seat.load(self) -> Int {
+  @number_after("Load ") else panic("there's no gauge on {@screen}")
+}
+
+// Starts shift 1, lets `play` have it from when the first chair has arrived, and then quits.
+fn play_at(take seat: Seat, play: fn(edit Seat)) {
+  run_as_written()  // If a key were lost or late, the times would rightly differ.
+  Env.arguments = ["--seed", "1"]
+  var sitting = seat
+  tasks.cancel_when(
+    () => {
+      _ = sitting.press("", pause_page)
+      _ = sitting.press("\r", "29 s")
+      play(edit sitting)
+      Wire.put_input("qy")
+      while tasks.sleep(step) is :woke { sitting.read_output() }
+    },
+    () => with Stdin = Plug {}, Stdout = Plug {} { expect main.main() == 0 },
+  )
+}
+
+test "a chair waits while the terminal takes no output, and its warning is still to come" {
+  play_at(Seat {}, (edit seat) => {
+    _ = seat.press("w", "Load    50 kg")
+    seat.freeze(3s)
+    seat.wait(2s)
+    expect seat.screen.contains(pause_page)
+    _ = seat.press("\r", "pressing")
+    expect seat.load() < 65
+    _ = seat.press("", "Creak!")
+    expect seat.press("", "WRECKED") >= 1s
+    expect seat.screen.contains("The front leg gave way at 101 kg")
+  })
+}
+
+test "a chair is whole after the terminal has stopped reading for eight seconds" {
+  play_at(Seat {}, (edit seat) => {
+    _ = seat.press("w", "pressing")
+    seat.wait(500ms)
+    seat.stop_reading(8s)
+    seat.wait(2s)
+    expect seat.screen.contains(pause_page)
+    _ = seat.press("\r", "pressing")
+  })
+}
