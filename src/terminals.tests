@@ -79,8 +79,14 @@ Plug is Stdin {
   fn stat_file(self) -> Stdin.stat_file { :stream }
 }
 
-// The player's end of the wire. Every `step`, the terminal reads all that it can.
-type Seat { is_reading: Bool = true, pane: tui.Pane = tui.Pane.new(80, 24, 0), screen: Text = "" }
+// The player's end of the wire. Every `step`, the terminal reads all that it can. `loads` has what
+// the gauge read on each screen.
+type Seat {
+  is_reading: Bool = true,
+  pane: tui.Pane = tui.Pane.new(80, 24, 0),
+  screen: Text = "",
+  loads: List<Int> = [],
+}
 
 const step = 10ms
 const pause_page = "hidden weak joint"
@@ -90,6 +96,7 @@ fn Seat.read_output(edit self) {
   if output.is_empty() { return }
   _ = @pane.push(output)
   @screen = @pane.frame(0).text()
+  if (@number_after("Load ") else @number_after("gave way at")) is some(kg) { @loads.push(kg) }
 }
 
 fn Seat.wait(edit self, time: Duration) {
@@ -173,5 +180,32 @@ test "a chair is whole after the terminal has stopped reading for eight seconds"
     seat.wait(2s)
     expect seat.screen.contains(pause_page)
     _ = seat.press("\r", "pressing")
+  })
+}
+
+// At full speed the ram adds 6.4 kg in a fifth of a second, and the gauge rounds down.
+const unseen_kg = 7
+
+test "however the terminal freezes, a fifth of a second at most is unseen, and a long wait pauses" (
+  freezes: List<(u8, u8)>,
+) {
+  play_at(Seat {}, (edit seat) => {
+    _ = seat.press("w", "Load    16 kg")
+    for (gap, length) in freezes.first_items(4) {
+      seat.wait(step * (Int(gap) % 100))
+      if seat.screen.contains("WRECKED") { break }
+      frozen = 100ms + step * Int(length)
+      seat.freeze(frozen)
+      seat.wait(150ms)
+      for at in 1..seat.loads.size { expect seat.loads[at] - seat.loads[at - 1] <= unseen_kg }
+
+      // The wait begins with the next beat.
+      is_paused = seat.screen.contains(pause_page)
+      if frozen < 1s { expect not is_paused }
+      if frozen > 1s + 50ms { expect is_paused }
+      if is_paused { _ = seat.press("\r", "Chair 1 of 8") }
+    }
+
+    _ = seat.press("", "The front leg gave way at 101 kg")
   })
 }
