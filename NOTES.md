@@ -4,7 +4,7 @@
 None.
 
 ## Rules that must always hold
-1. No chair breaks without warning. The joint that breaks has been marked as soft for at least a second by the clock, even in a hurry, and the graph has left its dotted line.
+1. No chair breaks without warning. The joint that breaks has been marked as soft for at least a second by the clock, even in a hurry, and the graph has left its dotted line. Rule 18 says how much of that a terminal may hide.
 2. My rating is the highest whole load that the chair held for the full count, no more and no less. The lean may change during the count.
 3. A chair breaks only because I overloaded it. Its frame, its flaw and my lean decide that, and nothing changes after it arrives.
 4. The ram can't stop dead, except at the ends of its travel, 0 and 300 kg. Anywhere else it takes time to reverse, even when I sell the chair or run out of time.
@@ -13,14 +13,16 @@ None.
 7. No chair breaks while the gauge reads its limit for that lean, or less. Held at a higher reading, it breaks.
 8. In the middle of a shift, once I'm past the opening instructions, no key but Ctrl-C quits without asking me.
 9. A shift's number always gives the same chairs, however it's reached.
-10. No time passes for a chair while I can't see the whole machine.
+10. No time passes for a chair while I can't see the whole machine, but for the fifth of a second in rule 18.
 11. Leaving a career and coming back never gives me a second go at a chair that I've loaded, and never changes an outcome that I've seen.
 12. Each shift of a career is settled with the till exactly once, and the till is never below $0.
 13. Every quota can be met.
 14. However the program ends, a career's file still opens, and has every outcome that I've been shown.
 15. Hurrying earns nothing and costs nothing. The chair's rating, its outcome and its time left are just what they'd be if I had waited.
-16. Until I press F, the game runs at its usual speed.
+16. Until I press F, the game runs at its usual speed, on a terminal that keeps up.
 17. A save never overwrites contents that this game didn't open or write.
+18. A frozen terminal never costs me more than a fifth of a second of a warning, within the README's limit.
+19. Waiting for the screen earns nothing and costs nothing.
 
 ## Other rules
 - The ram's load goes up to 300 kg. A chair that could hold more has its limit shown as 300+.
@@ -45,6 +47,8 @@ None.
 - Enter or P at the question about quitting goes back to play, even if the game was paused before Q. Other keys but Y do nothing there.
 - P shows the instructions from the report too. The shift is over by then, so Q there quits at once.
 - On the notice of a small terminal, Enter or P takes back the question about quitting, and the shift stays paused. A question that's left up is still there when there's room again.
+- A wait for the screen that's under a second doesn't end a hurry.
+- Keys that I type while the terminal takes no output are obeyed when it comes back, before the game pauses.
 - The notice wraps, and is cut off where it doesn't fit. The question about quitting comes before the sizes.
 - Every design comes up once in a shift before any comes up again. The next shift has the next number. Without `--career`, nothing is saved between runs.
 - Q on the instructions that a career opens on quits at once, even if its shift is part done. Nothing is lost there.

@@ -153,13 +153,21 @@ pub fn App.shows_report(self) -> Bool { @has_room and @mode is :playing and @shi
 
 pub fn App.is_mid_shift(self) -> Bool { @mode is not :opening and @shift.stage is not :over }
 
+// Pauses a shift that's being played, and leaves any other page up.
+pub fn App.pause(edit self) {
+  claim identical(@shift, old @shift) and not @is_running() and not @is_hurrying
+  claim if (old self).is_running() { @mode is :paused } else { identical(self, old self) }
+
+  if @is_running() { (@mode, @is_hurrying) = (:paused, false) }
+}
+
 pub fn App.set_room(edit self, has_room: Bool) {
   claim identical(@shift, old @shift)
 
   // Getting the room back doesn't resume the game.
   claim if has_room { @mode == old @mode }
 
-  if not has_room and @is_running() { (@mode, @is_hurrying) = (:paused, false) }
+  if not has_room { @pause() }
   @has_room = has_room
 }
 

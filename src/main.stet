@@ -8,6 +8,7 @@ import terminal
 import extra/term_ui as ui
 import ./app { App, Progress }
 import ./career_file { CareerFile }
+import ./pace { PacedScreen }
 import ./view
 
 // Lower a mechanical sitter onto flawed chairs, and back off just before they break.
@@ -86,12 +87,15 @@ fn show(edit state: State, file: CareerFile?) {
 // Takes over the terminal, runs the view until it ends, and then puts the terminal back.
 fn run_on_screen(take app: App, file: CareerFile?) -> ui.Ending {
   var state = State { saved: app.progress(), app }
-  (ending, received) = terminal.full_screen(time_to_stop, screen => with ScreenIo = screen.io() {
-    options = ui.Options { uses_mouse: false }
-    ui.run(edit state, options, (edit draft, edit provider) => with ui.View = edit provider {
-      show(edit draft, file)
-    })
-  }) catch e {
+  (ending, received) = terminal.full_screen(
+    time_to_stop,
+    screen => with ScreenIo = screen.io(), ScreenIo = PacedScreen {} {
+      options = ui.Options { uses_mouse: false }
+      ui.run(edit state, options, (edit draft, edit provider) => with ui.View = edit provider {
+        show(edit draft, file)
+      })
+    },
+  ) catch e {
     fail Failure { message: "can't use the terminal: {e}" }
   }
 

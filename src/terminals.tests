@@ -183,6 +183,32 @@ test "a chair is whole after the terminal has stopped reading for eight seconds"
   })
 }
 
+test "a key that's typed at a frozen terminal is obeyed, and the game still comes back paused" {
+  play_at(Seat {}, (edit seat) => {
+    _ = seat.press("w", "Creak!")
+    (key, motion) = each(("s", "braking"), ("p", "pressing"))
+    seat.freeze(3s, key)
+    seat.wait(2s)
+    expect seat.screen.contains(pause_page)
+    _ = seat.press("\r", "Load ")
+    expect seat.screen.contains(motion)
+  })
+}
+
+test "a short wait holds a hurry up, and a long one ends it" {
+  play_at(Seat {}, (edit seat) => {
+    _ = seat.press("w", "can stop at 40")
+    _ = seat.press(" ", "F hurries")
+    _ = seat.press("f", "hurrying")
+    is_long = each(false, true)
+    seat.freeze(if is_long { 2s } else { 800ms })
+    seat.wait(100ms)
+    if is_long { _ = seat.press("\r", "F hurries") }
+    count_left = seat.press("", "Rating  40 kg")
+    expect if is_long { count_left > 2s } else { 300ms < count_left < 600ms }
+  })
+}
+
 // At full speed the ram adds 6.4 kg in a fifth of a second, and the gauge rounds down.
 const unseen_kg = 7
 

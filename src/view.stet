@@ -4,6 +4,7 @@ import extra/tui
 import ./app { App }
 import ./graph
 import ./instruments
+import ./pace { Pace }
 import ./pages
 import ./palette
 import ./ram { tick_length }
@@ -78,6 +79,9 @@ pub fn update(edit app: App, size: (Int, Int)) {
   claim before App.tick(_) { ui.every(_, 50ms) returned true }
   claim App.tick.calls.size <= 1
 
+  // And then only if it needn't wait for the screen.
+  claim before App.tick(_) { last Pace.take_turn returned :play }
+
   // So only time can add to a warning.
   claim if App.tick never called { app.warnings == old app.warnings }
 
@@ -95,8 +99,15 @@ pub fn update(edit app: App, size: (Int, Int)) {
   }
 
   app.set_room(size.0 >= needed_size.0 and size.1 >= needed_size.1)
+  if not app.is_running() { Pace.rest() }
   handle_keys(edit app)
-  if app.is_running() and ui.every("tick", tick_length) { app.tick() }
+  if app.is_running() and ui.every("tick", tick_length) {
+    match Pace.take_turn(Clock.monotonic()) {
+      :play => app.tick()
+      :wait => {}
+      :pause => app.pause()
+    }
+  }
 }
 
 pub fn draw(app: App, size: (Int, Int)) {
