@@ -79,24 +79,29 @@ Plug is Stdin {
   fn stat_file(self) -> Stdin.stat_file { :stream }
 }
 
-// The player's end of the wire. Every `step`, the terminal reads all that it can. `loads` has what
-// the gauge read on each screen.
+// The player's end of the wire. Every `step`, the terminal reads what the line has carried, and
+// answers any queries in it if it's one that does. `loads` has what the gauge read on each screen.
 type Seat {
+  bytes_per_second: Size = 100_000_000,
+  answers: Bool = false,
   is_reading: Bool = true,
   pane: tui.Pane = tui.Pane.new(80, 24, 0),
   screen: Text = "",
   loads: List<Int> = [],
+  has_paused: Bool = false,
 }
 
 const step = 10ms
 const pause_page = "hidden weak joint"
 
 fn Seat.read_output(edit self) {
-  output = Wire.take_output(1_000_000)
+  output = Wire.take_output(@bytes_per_second * step.ms() / 1000)
   if output.is_empty() { return }
-  _ = @pane.push(output)
+  replies = @pane.push(output)
+  if @answers { Wire.put_input(replies) }
   @screen = @pane.frame(0).text()
   if (@number_after("Load ") else @number_after("gave way at")) is some(kg) { @loads.push(kg) }
+  if not @loads.is_empty() and @screen.contains(pause_page) { @has_paused = true }
 }
 
 fn Seat.wait(edit self, time: Duration) {
@@ -233,5 +238,22 @@ test "however the terminal freezes, a fifth of a second at most is unseen, and a
     }
 
     _ = seat.press("", "The front leg gave way at 101 kg")
+  })
+}
+
+test "on a slow line, backing off at the creak saves the chair, and the game never pauses" {
+  play_at(Seat { bytes_per_second: each(11_520, 14_400), answers: true }, (edit seat) => {
+    Wire.set_capacity(1_000_000)
+    _ = seat.press("w", "Creak!")
+    expect seat.load() == 61
+    if each(true, false) {
+      _ = seat.press("s", "easing")
+      seat.wait(10s)
+      expect seat.load() == 0 and not seat.screen.contains("WRECKED")
+    } else {
+      _ = seat.press("", "The front leg gave way at 101 kg")
+    }
+
+    expect not seat.has_paused
   })
 }
