@@ -1,4 +1,5 @@
 // These tests run the real main on terminals that don't keep up. Time is simulated.
+import sim
 import sockets { FakeSignals }
 import system { FakeDisk, FakeEnv, FakeLog }
 import tasks
@@ -148,7 +149,8 @@ fn Seat.load(self) -> Int {
 
 // Starts shift 1, lets `play` have it from when the first chair has arrived, and then quits.
 fn play_at(take seat: Seat, play: fn(edit Seat)) {
-  run_as_written()  // If a key were lost or late, the times would rightly differ.
+  run_as_written()        // If a key were lost or late, the times would rightly differ.
+  sim.set_max_delay(0ms)  // A real read doesn't wait for a key that has arrived already.
   Env.arguments = ["--seed", "1"]
   var sitting = seat
   tasks.cancel_when(
@@ -255,5 +257,41 @@ test "on a slow line, backing off at the creak saves the chair, and the game nev
     }
 
     expect not seat.has_paused
+  })
+}
+
+// Waits for the instructions to be drawn whole, and then goes back to the machine.
+fn Seat.resume(edit self) {
+  @wait(1s)
+  _ = @press("\r", "Enter sell")
+}
+
+// Lets the ram press until the gauge says that it can stop at this load or more, and returns where.
+fn Seat.press_until(edit self, kg: Int) -> Int {
+  loop {
+    if @screen.contains(pause_page) { @resume() }
+    if @number_after("can stop at") is some(stop) and stop >= kg { return stop }
+    @wait(step)
+  }
+}
+
+test "on any line, and however it stalls, a key lands within a fifth of a second of the screen" (
+  speed: u16,
+  capacity: u16,
+  long_stall: u8,
+  short_stall: u8,
+  kg: u8,
+) {
+  play_at(Seat { bytes_per_second: 7200 + Int(speed) % 30_000, answers: true }, (edit seat) => {
+    Wire.set_capacity(each(1 + Int(capacity), 1_000_000))
+    _ = seat.press("w", "pressing")
+    _ = seat.press_until(20)
+    seat.stop_reading(step * Int(long_stall))
+    seat.wait(200ms)
+    _ = seat.press_until(56 + Int(kg) % 20)
+    seat.stop_reading(step * (Int(short_stall) % 50))
+    seen = seat.number_after("can stop at") else panic("the ram is still pressing")
+    _ = seat.press(" ", "holding")
+    expect seen <= seat.load() <= seen + unseen_kg
   })
 }
