@@ -1,7 +1,8 @@
 # Notes
 
 ## Open questions
-None.
+- Should a line that needs a second or more for one screen be playable? Each such screen is a wait of a second, so the game pauses, as the ticket says, and again as soon as it's resumed. At 80 by 24 that's a line under about 4,000 bytes a second.
+- Should the game ever give up on a terminal that has answered, and then stops for good but still shows the screen? It can't tell that from a frozen one, so rule 18 wins: the shift pauses again at each Enter, and I have to quit.
 
 ## Rules that must always hold
 1. No chair breaks without warning. The joint that breaks has been marked as soft for at least a second by the clock, even in a hurry, and the graph has left its dotted line. Rule 18 says how much of that a terminal may hide.
@@ -21,7 +22,7 @@ None.
 15. Hurrying earns nothing and costs nothing. The chair's rating, its outcome and its time left are just what they'd be if I had waited.
 16. Until I press F, the game runs at its usual speed, on a terminal that keeps up.
 17. A save never overwrites contents that this game didn't open or write.
-18. A frozen terminal never costs me more than a fifth of a second of a warning, within the README's limit.
+18. A frozen or slow terminal never costs me more than a fifth of a second of a warning, within the README's limit.
 19. Waiting for the screen earns nothing and costs nothing.
 
 ## Other rules
@@ -47,7 +48,10 @@ None.
 - Enter or P at the question about quitting goes back to play, even if the game was paused before Q. Other keys but Y do nothing there.
 - P shows the instructions from the report too. The shift is over by then, so Q there quits at once.
 - On the notice of a small terminal, Enter or P takes back the question about quitting, and the shift stays paused. A question that's left up is still there when there's room again.
-- A wait for the screen that's under a second doesn't end a hurry.
+- The fifth of a second that the game may run past the screen is by the clock, so in a hurry it's up to a second of the chair's time. A wait that's under a second doesn't end a hurry.
+- The game waits only for what has changed on the screen, so a terminal can freeze on a verdict without pausing it.
+- When I resume, nothing moves until the screen shows the machine. If a wait has lasted a second and is still going on, the game pauses again at once.
+- Before it quits or is suspended, the game waits up to a second for the terminal's last answers, so that they don't reach the shell. Keys that I type in that time are dropped.
 - Keys that I type while the terminal takes no output are obeyed when it comes back, before the game pauses.
 - The notice wraps, and is cut off where it doesn't fit. The question about quitting comes before the sizes.
 - Every design comes up once in a shift before any comes up again. The next shift has the next number. Without `--career`, nothing is saved between runs.

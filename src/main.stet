@@ -84,18 +84,24 @@ fn show(edit state: State, file: CareerFile?) {
   view.draw(state.app, size)
 }
 
+fn run_view(edit state: State, file: CareerFile?) -> ui.Ending {
+  options = ui.Options { uses_mouse: false }
+  ending = with ScreenIo = PacedScreen {} {
+    ui.run(edit state, options, (edit draft, edit provider) => with ui.View = edit provider {
+      show(edit draft, file)
+    })
+  }
+
+  pace.collect_answers()
+  ending
+}
+
 // Takes over the terminal, runs the view until it ends, and then puts the terminal back.
 fn run_on_screen(take app: App, file: CareerFile?) -> ui.Ending {
   var state = State { saved: app.progress(), app }
-  (ending, received) = terminal.full_screen(
-    time_to_stop,
-    screen => with ScreenIo = screen.io(), ScreenIo = PacedScreen {} {
-      options = ui.Options { uses_mouse: false }
-      ui.run(edit state, options, (edit draft, edit provider) => with ui.View = edit provider {
-        show(edit draft, file)
-      })
-    },
-  ) catch e {
+  (ending, received) = terminal.full_screen(time_to_stop, screen => with ScreenIo = screen.io() {
+    run_view(edit state, file)
+  }) catch e {
     fail Failure { message: "can't use the terminal: {e}" }
   }
 

@@ -1,20 +1,70 @@
-// Stands between term_ui and the terminal, to see how much of what's drawn has got through.
+// Stands between term_ui and the terminal, to see how much of what's drawn has been shown.
 import screen_io { ScreenIo }
+import tasks
 import ./backlog { Backlog }
+import ./receipt { AnswerReader }
 
-pub shared port Pace = Backlog { start_frame, end_frame, take_turn, rest }
+pub shared port Pace = Backlog {
+  start_writing,
+  stop_writing,
+  add_frame,
+  frames_drawn,
+  confirm,
+  is_behind,
+  take_turn,
+  rest,
+}
 
 default Pace = Backlog()
+
+shared port Answers = AnswerReader { sift }
+
+default Answers = AnswerReader()
+
+// How long to wait for the last answers before giving the terminal up.
+const time_to_answer = 1s
+
+// Returns the keys that come with the next input, which may be none.
+fn read_input(max_bytes: Size) -> ScreenIo.read {
+  outcome = ScreenIo.read(max_bytes)
+  :bytes(input) = outcome else return outcome
+  (keys, confirmed) = Answers.sift(input, Pace.frames_drawn())
+  if confirmed is some(frame) { Pace.confirm(frame) }
+  :bytes(keys)
+}
+
+// Reads the answers that are still on their way, which the shell would take for typing.
+pub fn collect_answers() {
+  tasks.uncanceled(time_to_answer, () => {
+    while Pace.is_behind() and read_input(1024) is :bytes(_) {}
+  })
+}
 
 pub data PacedScreen {}
 
 pub PacedScreen is ScreenIo {
-  forward size, palette, is_full_screen, hold, release, write, read, wait_for_resize, suspend
+  forward size, palette, is_full_screen, hold, release, write, wait_for_resize
 
   fn draw(self, text: Str) -> ScreenIo.draw {
-    Pace.start_frame(Clock.monotonic())
-    outcome = ScreenIo.draw(text)
-    Pace.end_frame()
+    request = receipt.request(Pace.frames_drawn() + 1, ScreenIo.size())
+    Pace.start_writing(Clock.monotonic())
+    outcome = ScreenIo.draw("{text}{request else ""}")
+    Pace.stop_writing()
+    if outcome is :done and request is not none { Pace.add_frame() }
     outcome
+  }
+
+  // term_ui would run the view again for each answer that it got.
+  fn read(self, max_bytes: Size) -> ScreenIo.read {
+    loop {
+      outcome = read_input(max_bytes)
+      if outcome is :bytes(keys) and keys.is_empty() { continue }
+      return outcome
+    }
+  }
+
+  fn suspend(self) -> ScreenIo.suspend {
+    collect_answers()
+    ScreenIo.suspend()
   }
 }

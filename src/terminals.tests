@@ -21,6 +21,7 @@ type Buffers { output: List<u8> = [], capacity: Size = 16_000, input: List<u8> =
 
 shared port Wire = Buffers {
   has_room,
+  has_output,
   set_capacity,
   put_output,
   take_output,
@@ -29,6 +30,8 @@ shared port Wire = Buffers {
 }
 
 fn Buffers.has_room(self) -> Bool { @output.size < @capacity }
+
+fn Buffers.has_output(self) -> Bool { not @output.is_empty() }
 
 fn Buffers.set_capacity(edit self, capacity: Size) {
   @capacity = capacity
@@ -85,6 +88,8 @@ Plug is Stdin {
 type Seat {
   bytes_per_second: Size = 100_000_000,
   answers: Bool = false,
+  answer_delay: Duration = 0ms,
+  unsent: List<(MonotonicTime, Text)> = [],
   is_reading: Bool = true,
   pane: tui.Pane = tui.Pane.new(80, 24, 0),
   screen: Text = "",
@@ -96,10 +101,12 @@ const step = 10ms
 const pause_page = "hidden weak joint"
 
 fn Seat.read_output(edit self) {
+  now = Clock.monotonic()
   output = Wire.take_output(@bytes_per_second * step.ms() / 1000)
-  if output.is_empty() { return }
   replies = @pane.push(output)
-  if @answers { Wire.put_input(replies) }
+  if @answers and not replies.is_empty() { @unsent.push((now + @answer_delay, replies)) }
+  while @unsent.first() is some((due, _)) and due <= now { Wire.put_input(@unsent.remove(0).1) }
+  if output.is_empty() { return }
   @screen = @pane.frame(0).text()
   if (@number_after("Load ") else @number_after("gave way at")) is some(kg) { @loads.push(kg) }
   if not @loads.is_empty() and @screen.contains(pause_page) { @has_paused = true }
@@ -160,13 +167,17 @@ fn play_at(take seat: Seat, play: fn(edit Seat)) {
       play(edit sitting)
       Wire.put_input("qy")
       while tasks.sleep(step) is :woke { sitting.read_output() }
+
+      // No answer is left for the shell to read.
+      while Wire.has_output() { sitting.read_output() }
+      expect sitting.unsent.is_empty() and Wire.take_input() is none
     },
     () => with Stdin = Plug {}, Stdout = Plug {} { expect main.main() == 0 },
   )
 }
 
 test "a chair waits while the terminal takes no output, and its warning is still to come" {
-  play_at(Seat {}, (edit seat) => {
+  play_at(Seat { answers: each(false, true) }, (edit seat) => {
     _ = seat.press("w", "Load    50 kg")
     seat.freeze(3s)
     seat.wait(2s)
@@ -180,7 +191,7 @@ test "a chair waits while the terminal takes no output, and its warning is still
 }
 
 test "a chair is whole after the terminal has stopped reading for eight seconds" {
-  play_at(Seat {}, (edit seat) => {
+  play_at(Seat { answers: each(false, true) }, (edit seat) => {
     _ = seat.press("w", "pressing")
     seat.wait(500ms)
     seat.stop_reading(8s)
@@ -191,7 +202,7 @@ test "a chair is whole after the terminal has stopped reading for eight seconds"
 }
 
 test "a key that's typed at a frozen terminal is obeyed, and the game still comes back paused" {
-  play_at(Seat {}, (edit seat) => {
+  play_at(Seat { answers: each(false, true) }, (edit seat) => {
     _ = seat.press("w", "Creak!")
     (key, motion) = each(("s", "braking"), ("p", "pressing"))
     seat.freeze(3s, key)
@@ -203,7 +214,7 @@ test "a key that's typed at a frozen terminal is obeyed, and the game still come
 }
 
 test "a short wait holds a hurry up, and a long one ends it" {
-  play_at(Seat {}, (edit seat) => {
+  play_at(Seat { answers: each(false, true) }, (edit seat) => {
     _ = seat.press("w", "can stop at 40")
     _ = seat.press(" ", "F hurries")
     _ = seat.press("f", "hurrying")
@@ -222,7 +233,7 @@ const unseen_kg = 7
 test "however the terminal freezes, a fifth of a second at most is unseen, and a long wait pauses" (
   freezes: List<(u8, u8)>,
 ) {
-  play_at(Seat {}, (edit seat) => {
+  play_at(Seat { answers: each(false, true) }, (edit seat) => {
     _ = seat.press("w", "Load    16 kg")
     for (gap, length) in freezes.first_items(4) {
       seat.wait(step * (Int(gap) % 100))
@@ -293,5 +304,55 @@ test "on any line, and however it stalls, a key lands within a fifth of a second
     seen = seat.number_after("can stop at") else panic("the ram is still pressing")
     _ = seat.press(" ", "holding")
     expect seen <= seat.load() <= seen + unseen_kg
+  })
+}
+
+test "a terminal that keeps up plays at full speed, whether it answers at once, late or never" {
+  seat = each(Seat {}, Seat { answers: true }, Seat { answers: true, answer_delay: 180ms })
+  play_at(seat, (edit sitting) => {
+    _ = sitting.press("w", "can stop at 40")
+    _ = sitting.press(" ", "Load    40 kg")
+    if each(false, true) {
+      expect sitting.press("", "Rating  40 kg") + 50ms == 3s
+    } else {
+      _ = sitting.press("", "F hurries")
+      expect sitting.press("f", "Rating  40 kg") <= 600ms
+    }
+
+    _ = sitting.press("", "Time    20 s")
+    expect sitting.press("", "Time    10 s") == 10s and not sitting.has_paused
+  })
+}
+
+test "nothing moves after a pause until the machine is back, however often Enter or P is pressed" {
+  play_at(Seat { answers: true }, (edit seat) => {
+    Wire.set_capacity(1_000_000)
+    _ = seat.press("w", "Load    50 kg")
+    _ = seat.press("p", pause_page)
+    key = each("\r", "p")
+    for _ in 0..each(1, 2, 5) {
+      Wire.put_input(key)
+      seat.stop_reading(1200ms)
+    }
+
+    // This one comes just before the terminal does.
+    Wire.put_input(key)
+    seat.stop_reading(100ms)
+    seat.wait(2s)
+    expect seat.screen.contains(pause_page)
+    _ = seat.press("\r", "pressing")
+    expect seat.load() == 50
+  })
+}
+
+test "the game plays on after answers have been lost" {
+  play_at(Seat { answers: true }, (edit seat) => {
+    _ = seat.press("w", "Load    16 kg")
+    is_long = each(false, true)
+    seat.answers = false
+    seat.wait(if is_long { 3s } else { 100ms })
+    seat.answers = true
+    _ = seat.press_until(80)
+    expect seat.has_paused == is_long
   })
 }

@@ -3,8 +3,9 @@ import exec
 import tasks
 import extra/tui
 
-// `screen` is a terminal emulator, on which the program's output is played.
-pub type Game { pub readonly child: exec.Child, screen: tui.Pane }
+// `screen` is a terminal emulator, on which the program's output is played. If there's a
+// `line_speed`, in bytes a second, the output takes that long, and the emulator answers queries.
+pub type Game { pub readonly child: exec.Child, screen: tui.Pane, pub line_speed: Int? = none }
 
 pub fn Game.new(command: exec.Command) -> Game {
   options = exec.Start {
@@ -30,7 +31,16 @@ pub fn Game.press(edit self, keys: Str, text: Str) {
   if not keys.is_empty() { @type_keys(keys) }
   while not @screen.frame(0).text().contains(text) {
     output = @next_output() catch _ { none }
-    _ = @screen.push(output else panic("it didn't show {text}, but {@screen.frame(0).text()}"))
+    @show(output else panic("it didn't show {text}, but {@screen.frame(0).text()}"))
+  }
+}
+
+fn Game.show(edit self, output: [u8]) {
+  for piece in output.chunks(256) {
+    replies = @screen.push(piece)
+    speed = @line_speed else continue
+    _ = tasks.sleep(1s * piece.size / speed)
+    if not replies.is_empty() { @type_keys(replies) }
   }
 }
 
