@@ -356,3 +356,15 @@ test "the game plays on after answers have been lost" {
     expect seat.has_paused == is_long
   })
 }
+
+test "Ctrl-Z pauses a chair that's being pressed" {
+  play_at(Seat { answers: each(false, true) }, (edit seat) => {
+    _ = seat.press("w", "Load    50 kg")
+    before = copy seat.screen
+    Wire.put_input("\x1a")
+    seat.wait(10s)
+    expect seat.screen.contains(pause_page)
+    _ = seat.press("\r", "pressing")
+    expect seat.screen == before
+  })
+}
