@@ -10,6 +10,7 @@ const up = "\x1b[A"
 const down = "\x1b[B"
 const right = "\x1b[C"
 const left = "\x1b[D"
+const ctrl_z = "\x1a"
 
 type Game { app: App, session: ui.Session, size: (Int, Int) }
 
@@ -620,7 +621,7 @@ fn Page.after(self, key: Str) -> Page {
     (:opening | :report | :pause_on_report, "q") | (:asking, "y") => :ended
     (:machine | :pause, "q") => :asking
     (:opening | :pause | :asking, "p" | "\r") => :machine
-    (:machine, "p") => :pause
+    (:machine, "p" | "\x1a") => :pause
     (:report, "p") => :pause_on_report
     (:pause_on_report, "p" | "\r") => :report
     (:report, "n") => :machine
@@ -722,7 +723,8 @@ test "every key does what the model says, on every page and on the notice" {
   for key in keys.chars { start.press("{key}") }
   start.resize(each((80, 24), (79, 24)))
   printable = List.filled_by(95, at => "{Char(u8(32 + at))}")
-  for key in printable + [up, down, left, right, "\r", "\t", "\x1b", "\x04", "\x11", "\x1by"] {
+  controls = List.filled_by(32, at => "{Char(u8(at))}").filter(key => key != "\x03")
+  for key in printable + controls + [up, down, left, right, "\x1by"] {
     var tour = Tour { ..start, game: Game.of(start.game.app, start.game.size) }
     tour.press(key)
     if tour.page is not :ended { tour.resize((80, 24)) }
@@ -742,7 +744,7 @@ test "no key that's held from the last verdict gets past the report" {
   expect game.app.seed == 1 and game.app.shift.outcomes.size == 8
 }
 
-type Step = enter | p | q | y | n | w | wait | restore | resize(u8, u8)
+type Step = enter | p | q | y | n | w | suspend | wait | restore | resize(u8, u8)
 
 test "any run of keys and sizes follows the model, from any stage of a shift" (
   stage: shift.Stage?,
@@ -756,6 +758,7 @@ test "any run of keys and sizes follows the model, from any stage of a shift" (
       :restore => tour.resize((80, 24))
       :resize(columns, rows) => tour.resize((Int(columns) % 128, Int(rows) % 32))
       :enter => tour.press("\r")
+      :suspend => tour.press(ctrl_z)
       :p | :q | :y | :n | :w => tour.press("{step}")
     }
   }
@@ -1042,7 +1045,7 @@ test "F does nothing on a pause, the question, the notice, a verdict or the repo
 test "a pause ends a hurry, and F is offered again" {
   var game = Game.resting_at(40)
   game.play("f", 4)
-  if each("p", "q", none) is some(key) {
+  if each("p", "q", ctrl_z, none) is some(key) {
     game.play(key, 10)
   } else {
     game.resize((80, 23))
