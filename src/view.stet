@@ -42,6 +42,8 @@ fn handle_keys(edit app: App) {
   if is_letter_pressed('f') { app.hurry() }
   if ui.is_pressed(:enter) { app.confirm() }
   ui.on_event(event => {
+    // This key is passed on, so that term_ui goes on to suspend the program.
+    if event is :key(:char('z'), :ctrl) { app.pause() }
     :key(key, :plain) = event else return false
     command = command_for(key) else return false
     app.obey(command)

@@ -41,6 +41,9 @@ fn Game.screen(edit self) -> Text {
 fn Game.play(edit self, keys: Str, ticks: Int) {
   @session.send_keys(keys)
   _ = @screen()
+
+  // Nothing resumes a Session after Ctrl-Z, so it would take no more keys.
+  if keys == ctrl_z { @session = ui.Session.new(@size) }
   for _ in 0..ticks {
     @session.advance(tick_length)
     _ = @screen()

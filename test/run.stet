@@ -12,6 +12,8 @@ fn main() {
   game.press("", "Needs 80 by 24, has 80 by 23")
   game.resize(24)
   game.press("", "hidden weak joint")
+  game.press("p", "pressing")
+  game.press("\x1a", "hidden weak joint")
   game.press("p", "Creak!")
   game.press("", "WRECKED")
   game.press("q", "give up this shift?")
