@@ -46,9 +46,14 @@ pub PacedScreen is ScreenIo {
   forward size, palette, is_full_screen, hold, release, write, wait_for_resize
 
   fn draw(self, text: Str) -> ScreenIo.draw {
-    request = receipt.request(Pace.frames_drawn() + 1, ScreenIo.size())
+    (frame, size) = (Pace.frames_drawn() + 1, ScreenIo.size())
+    request = receipt.request(frame, size)
+
+    // Asking before the first frame too means that a terminal has answered by the time that the
+    // player sees anything.
+    greeting = if frame == 1 { receipt.request(0, size) } else { none }
     Pace.start_writing(Clock.monotonic())
-    outcome = ScreenIo.draw("{text}{request else ""}")
+    outcome = ScreenIo.draw("{greeting else ""}{text}{request else ""}")
     Pace.stop_writing()
     if outcome is :done and request is not none { Pace.add_frame() }
     outcome

@@ -17,11 +17,18 @@ with Env = FakeEnv.new(),
 const wire_changed = tasks.Notify.new()
 
 // What's on its way between the game and the terminal. A write waits while `output` is full.
-type Buffers { output: List<u8> = [], capacity: Size = 16_000, input: List<u8> = [] }
+// `has_left_query` says that the game gave the terminal up before it had read a query.
+type Buffers {
+  output: List<u8> = [],
+  capacity: Size = 16_000,
+  input: List<u8> = [],
+  has_left_query: Bool = false,
+}
 
 shared port Wire = Buffers {
   has_room,
   has_output,
+  has_left_query_unread,
   set_capacity,
   put_output,
   take_output,
@@ -38,7 +45,12 @@ fn Buffers.set_capacity(edit self, capacity: Size) {
   wire_changed.wake_all()
 }
 
-fn Buffers.put_output(edit self, bytes: [u8]) { @output.extend(bytes) }
+fn Buffers.has_left_query_unread(self) -> Bool { @has_left_query }
+
+fn Buffers.put_output(edit self, bytes: [u8]) {
+  if bytes.contains("\x1b[?1049l") and @output.contains("\x1b[6n") { @has_left_query = true }
+  @output.extend(bytes)
+}
 
 fn Buffers.take_output(edit self, max_bytes: Size) -> List<u8> {
   rest = @output.split_off(min(max_bytes, @output.size))
@@ -154,8 +166,8 @@ fn Seat.load(self) -> Int {
   @number_after("Load ") else panic("there's no gauge on {@screen}")
 }
 
-// Starts shift 1, lets `play` have it from when the first chair has arrived, and then quits.
-fn play_at(take seat: Seat, play: fn(edit Seat)) {
+// Starts shift 1, lets `play` have it as soon as the instructions begin to show, and then quits.
+fn open_at(take seat: Seat, play: fn(edit Seat)) {
   run_as_written()        // If a key were lost or late, the times would rightly differ.
   sim.set_max_delay(0ms)  // A real read doesn't wait for a key that has arrived already.
   Env.arguments = ["--seed", "1"]
@@ -163,7 +175,6 @@ fn play_at(take seat: Seat, play: fn(edit Seat)) {
   tasks.cancel_when(
     () => {
       _ = sitting.press("", pause_page)
-      _ = sitting.press("\r", "29 s")
       play(edit sitting)
       Wire.put_input("qy")
       while tasks.sleep(step) is :woke { sitting.read_output() }
@@ -171,9 +182,18 @@ fn play_at(take seat: Seat, play: fn(edit Seat)) {
       // No answer is left for the shell to read.
       while Wire.has_output() { sitting.read_output() }
       expect sitting.unsent.is_empty() and Wire.take_input() is none
+      if sitting.answers { expect not Wire.has_left_query_unread() }
     },
     () => with Stdin = Plug {}, Stdout = Plug {} { expect main.main() == 0 },
   )
+}
+
+// The same, from when the first chair has arrived.
+fn play_at(take seat: Seat, play: fn(edit Seat)) {
+  open_at(seat, (edit sitting) => {
+    _ = sitting.press("\r", "29 s")
+    play(edit sitting)
+  })
 }
 
 test "a chair waits while the terminal takes no output, and its warning is still to come" {
@@ -366,5 +386,15 @@ test "Ctrl-Z pauses a chair that's being pressed" {
     expect seat.screen.contains(pause_page)
     _ = seat.press("\r", "pressing")
     expect seat.screen == before
+  })
+}
+
+test "on a slow line, no answer is left for the shell, even before the first screen is whole" {
+  open_at(Seat { bytes_per_second: 11_520, answers: true }, (edit seat) => {
+    if each(false, true) { _ = seat.press("\rw", "Load    16 kg") }
+    if each(false, true) {
+      Wire.put_input("\x1a")
+      seat.wait(3s)
+    }
   })
 }
