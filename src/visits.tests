@@ -351,3 +351,42 @@ test "whatever is done to the file, a save replaces only what this game last sav
     }
   })
 }
+
+const file_is_lost = "Quit? The career's file is gone or changed."
+
+fn rename(from: Str, to: Str) {
+  main_host().run_function(() => io.rename("./{from}", "./{to}"))
+}
+
+test "Q says that the file is gone, and Y then ends the game with one line, and writes nothing" {
+  scenarios.run(main.main, autostart: false, () => {
+    var player = start_career()
+    player.press("\r", "29 s")
+    rename("career", "moved")
+    before = all_files()
+    size = each((80, 24), (60, 1))
+    player.process.resize(size.0, size.1)
+    player.press("q", "Quit?")
+    expect player.screen().contains(file_is_lost) and not player.screen().contains("will be lost")
+    player.process.type_text("y")
+    player.expect_refusal("the career isn't in its file")
+    expect all_files() == before
+  })
+}
+
+test "the player can play on from that question, and put the file back" {
+  scenarios.run(main.main, autostart: false, () => {
+    var player = start_career()
+    player.press("\r", "29 s")
+    rename("career", "moved")
+    player.press("q", file_is_lost)
+    player.press("\r", "28 s")
+    rename("moved", "career")
+    player.press("q", "Nothing will be lost")
+    player.leave("y")
+    expect player.process.exit_code() == 0
+    player = come_back()
+    player.press("\r", "Chair 1 of 8")
+    expect player.screen().contains(" h h h h h h h h ")
+  })
+}
