@@ -7,6 +7,7 @@ import ./app { Progress }
 import ./career_file
 import ./main
 import ./shift { Bookmark }
+import ./trial { Outcome }
 
 with scenarios
 
@@ -388,5 +389,57 @@ test "the player can play on from that question, and put the file back" {
     player = come_back()
     player.press("\r", "Chair 1 of 8")
     expect player.screen().contains(" h h h h h h h h ")
+  })
+}
+
+// Where the player is when the file is meddled with.
+type Place = opening | machine | loaded_machine | pause | question | report
+
+fn go_to(place: Place) -> Player {
+  outcomes = List.filled(if place is :report { 8 } else { 0 }, Outcome.rated(90))
+  progress = Progress { seed: 1, bookmark: Bookmark { outcomes } }
+  main_host().run_function(() => career_file.create("career", progress))
+  var player = come_back()
+  match place {
+    :opening => {}
+    :machine => player.press("\r", "Chair 1 of 8")
+    :loaded_machine => player.press("\rw", "can stop at")
+    :pause => player.press("\rp", "hidden weak joint")
+    :question => player.press("\rq", "Nothing will be lost")
+    :report => player.press("\r", "End of shift")
+  }
+
+  player
+}
+
+test "whatever is done to the file, Q tells the truth, and gives 0 only if the career is in it" (
+  meddling: Meddling,
+) {
+  scenarios.run(main.main, autostart: false, () => {
+    place = each(Place.all)
+    var player = go_to(place)
+    last_save = contents_of("career")
+    is_intact = meddle(meddling, last_save) == last_save
+    before = all_files()
+    if place is :machine | :loaded_machine | :pause {
+      player.press("q", "Quit?")
+      expect player.screen().contains(file_is_lost) == not is_intact
+      expect player.screen().contains("will be lost") == is_intact
+    }
+
+    player.leave(if place is :opening | :report { "q" } else { "y" })
+    expect player.process.exit_code() == if is_intact { 0 } else { 1 }
+    expect player.process.stderr().lines().size == if is_intact { 0 } else { 1 }
+    expect all_files() == before
+  })
+}
+
+test "Ctrl-C and signals end the game in the usual way, even if the file is gone" {
+  scenarios.run(main.main, autostart: false, () => {
+    player = go_to(each(Place.all))
+    rename("career", "moved")
+    (way, status) = each(("\x03", 130), ("term", 143))
+    player.leave(way)
+    expect player.process.exit_code() == status and player.process.stderr().is_empty()
   })
 }
