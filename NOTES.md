@@ -24,6 +24,7 @@
 17. A save never overwrites contents that this game didn't open or write.
 18. A frozen or slow terminal never costs me more than a fifth of a second of a warning, within the README's limit.
 19. Waiting for the screen earns nothing and costs nothing.
+20. Q never quits with status 0 when my career isn't in its file.
 
 ## Other rules
 - The ram's load goes up to 300 kg. A chair that could hold more has its limit shown as 300+.
@@ -55,7 +56,7 @@
 - Keys that I type while the terminal takes no output are obeyed when it comes back, before the game pauses.
 - The notice wraps, and is cut off where it doesn't fit. The question about quitting comes before the sizes.
 - Every design comes up once in a shift before any comes up again. The next shift has the next number. Without `--career`, nothing is saved between runs.
-- Q on the instructions that a career opens on quits at once, even if its shift is part done. Nothing is lost there.
+- Q on the instructions that a career opens on quits at once, even if its shift is part done. Nothing is lost there, unless the file is.
 - The sack leaves the till unchanged, so the report shows the balance that fell short.
 - Any load puts a career's chair at stake, even the few grams that the gauge reads as 0 kg. Leaning alone doesn't.
 - An abandoned chair's verdict comes first on every return, until it has been shown. It marks no lean among the limits, and its graph is empty.
@@ -63,5 +64,6 @@
 - A shift is settled when its report comes up. From then on, the instructions give the new till and best week too.
 - A week can score $0, and that counts as a best week. The best takings include those of a shift that got me sacked.
 - A save fails if the career's file has been moved, removed, replaced or changed during play. Writing the same bytes back in place is no change, but a new file at its name is one, even with the same bytes, since it doesn't have the game's lock. What couldn't be saved isn't shown, so a chair whose outcome couldn't be saved is abandoned.
+- Q counts a file as gone or changed in those same cases, and if it can't be read. It looks again when I quit, so putting the file back between Q and Y is in time.
 - A career's chairs may be practiced with `--seed`, outside the career. That isn't a second go under rule 11.
 - No career is started if there's no terminal to play it on.

@@ -69,6 +69,16 @@ pub fn open(path: Path) -> (CareerFile, Progress) {
   (file, progress)
 }
 
+// Fails unless the file is still at its name, and holds just this progress. It writes nothing.
+pub fn CareerFile.check(self, progress: Progress) {
+  @expect_contents(io.open(@path), encode(progress))
+}
+
+fn CareerFile.expect_contents(self, named: io.File, contents: [u8]) {
+  if not named.stat().is_same_file(@locked.stat()) { fail Problem.replaced }
+  if read_start(named) != contents { fail Problem.changed }
+}
+
 // `last` is what this game last saved, and nothing else is ever written over. The progress is on
 // the disk when this returns. If it fails, the file keeps what it had.
 pub fn CareerFile.save(self, last: Progress, progress: Progress) {
@@ -78,8 +88,7 @@ pub fn CareerFile.save(self, last: Progress, progress: Progress) {
 fn CareerFile.replace(self, last_good: [u8], contents: [u8]) {
   // Writing through `locked` would succeed even if the file had been removed.
   file = io.open_to_write(@path, create: false)
-  if not file.stat().is_same_file(@locked.stat()) { fail Problem.replaced }
-  if read_start(file) != last_good { fail Problem.changed }
+  @expect_contents(file, last_good)
 
   overwrite(file, contents) catch e {
     // Some of it may have been written, so put that back, by a handle that hasn't failed. A disk

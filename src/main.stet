@@ -66,10 +66,25 @@ fn save_changes(edit state: State, file: CareerFile) {
   state.saved = progress
 }
 
+// Fails if there's a career, and it isn't in its file.
+fn check_career(app: App, file: CareerFile?) {
+  claim if succeeds and file is not none {
+    any CareerFile.check(_, found) returned _ { app.progress() == found }
+  }
+
+  career = file else return
+  career.check(app.progress() else panic("a file is only opened for a career"))
+}
+
 fn show(edit state: State, file: CareerFile?) {
   // Nothing of a career is drawn until it has been saved.
   claim if file is not none and view.draw called { state.saved == state.app.progress() }
-  claim before view.draw(_, _) { file is none or save_changes returned _ }
+  claim before view.draw(_, _, _) { file is none or save_changes returned _ }
+
+  // The question says what quitting will cost only if the career has just been found in its file.
+  claim before view.draw(app, _, is_file_lost) {
+    if app.mode is :asking { is_file_lost == not check_career returned _ }
+  }
 
   if state.failure is not none { return }
   size = ScreenIo.size()
@@ -81,7 +96,12 @@ fn show(edit state: State, file: CareerFile?) {
     }
   }
 
-  view.draw(state.app, size)
+  var is_file_lost = false
+  if state.app.mode is :asking {
+    check_career(state.app, file) catch _ { is_file_lost = true }
+  }
+
+  view.draw(state.app, size, is_file_lost)
 }
 
 fn run_view(edit state: State, file: CareerFile?) -> ui.Ending {
@@ -98,6 +118,11 @@ fn run_view(edit state: State, file: CareerFile?) -> ui.Ending {
 
 // Takes over the terminal, runs the view until it ends, and then puts the terminal back.
 fn run_on_screen(take app: App, file: CareerFile?) -> ui.Ending {
+  // Quitting succeeds only if the career is found in its file once the game is over.
+  claim if succeeds and result is :quit {
+    after run_view returned _ { check_career returned _ }
+  }
+
   var state = State { saved: app.progress(), app }
   (ending, received) = terminal.full_screen(time_to_stop, screen => with ScreenIo = screen.io() {
     run_view(edit state, file)
@@ -108,6 +133,12 @@ fn run_on_screen(take app: App, file: CareerFile?) -> ui.Ending {
   // If a signal stopped the program, it exits by that signal once main has returned.
   if received is some(signal) { Signals.exit_with_signal(signal) }
   if state.failure is some(failure) { fail failure }
+  if ending is :quit {
+    check_career(state.app, file) catch e {
+      fail Failure { message: "the career isn't in its file: {e}" }
+    }
+  }
+
   ending
 }
 

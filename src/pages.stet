@@ -11,9 +11,11 @@ import ./shift { price }
 import ./trial { Outcome }
 import ./verdict
 
-fn question(app: App) -> Str {
+fn question(app: App, is_file_lost: Bool) -> Str {
   if app.career is none {
     "Quit, and give up this shift?"
+  } else if is_file_lost {
+    "Quit? The career's file is gone or changed."
   } else if app.shift.is_chair_at_stake() {
     "Quit? This chair will be lost."
   } else {
@@ -76,21 +78,21 @@ pub fn show_instructions(app: App) {
   })
 }
 
-pub fn show_question(app: App) {
+pub fn show_question(app: App, is_file_lost: Bool) {
   page("Paused", () => {
     ui.label("")
-    ui.label(question(app), align: :center)
+    ui.label(question(app, is_file_lost), align: :center)
     ui.label("")
     ui.label("Y quit  Enter or P play on", style: palette.strong, align: :center)
   })
 }
 
 // What matters most comes first, since the rest may not fit.
-pub fn show_notice(app: App, needed: (Int, Int), size: (Int, Int)) {
+pub fn show_notice(app: App, needed: (Int, Int), size: (Int, Int), is_file_lost: Bool) {
   sizes = "Needs {needed.0} by {needed.1}, has {size.0} by {size.1}."
   ui.text(
     if app.mode is :asking {
-      "{question(app)} Y quits, Enter or P doesn't.\n{sizes}"
+      "{question(app, is_file_lost)} Y quits, Enter or P doesn't.\n{sizes}"
     } else {
       "{sizes}\nEnlarge the terminal, or press Q to quit."
     }

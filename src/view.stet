@@ -112,13 +112,14 @@ pub fn update(edit app: App, size: (Int, Int)) {
   }
 }
 
-pub fn draw(app: App, size: (Int, Int)) {
+// `is_file_lost` says that a career's file is gone or changed.
+pub fn draw(app: App, size: (Int, Int), is_file_lost: Bool) {
   claim ui.quit never called
 
   match app.mode {
-    _ if not app.has_room => pages.show_notice(app, needed_size, size)
+    _ if not app.has_room => pages.show_notice(app, needed_size, size, is_file_lost)
     :opening | :paused => pages.show_instructions(app)
-    :asking => pages.show_question(app)
+    :asking => pages.show_question(app, is_file_lost)
     :playing if app.shows_report() => pages.show_report(app)
     :playing => ui.with_size((columns, _) => {
       show_machine(app.shift, app.quota(), app.is_hurrying, columns)

@@ -32,7 +32,7 @@ fn Game.screen(edit self) -> Text {
   @session
     .render((edit provider) => with ui.View = edit provider {
       update(edit @app, @size)
-      draw(@app, @size)
+      draw(@app, @size, is_file_lost: false)
     })
     .text()
 }
