@@ -1,4 +1,5 @@
 // Keeps track of how far the screen is behind the game, and says when the game has to wait for it.
+import ./ram { tick_length }
 
 // The game may run this many beats past the screen, which is a fifth of a second.
 const max_unseen_beats = 4
@@ -43,7 +44,8 @@ pub fn Backlog.take_turn(edit self, now: MonotonicTime) -> Turn {
   // No keys are read during a write, so a pause has to come after it. Otherwise an order that was
   // typed in time would be lost, and a P would undo the pause.
   if @writing_since is some(start) {
-    @waiting_since = @waiting_since else start
+    // term_ui holds the timer up too, so this isn't the first beat that the write has cost.
+    @waiting_since = @waiting_since else (start + tick_length)
     return :wait
   }
 

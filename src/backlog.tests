@@ -60,7 +60,7 @@ test "a wait pauses the game once it has lasted a second, and not before" {
   backlog.confirm(0)
   backlog.add_frame()
   is_writing = each(false, true)
-  if is_writing { backlog.start_writing(start) }
+  if is_writing { backlog.start_writing(start - 50ms) }
   expect backlog.take_turn(if is_writing { start + 500ms } else { start }) is :wait
   backlog.stop_writing()
   backlog.confirm(1)

@@ -247,6 +247,17 @@ test "a short wait holds a hurry up, and a long one ends it" {
   })
 }
 
+test "a freeze of just under a second doesn't pause the game, and one of just over does" {
+  play_at(Seat { answers: each(false, true) }, (edit seat) => {
+    _ = seat.press("w", "Load    16 kg")
+    seat.wait(step * each(0..5))
+    (frozen, is_paused) = each((990ms, false), (1060ms, true))
+    seat.freeze(frozen)
+    seat.wait(150ms)
+    expect seat.has_paused == is_paused
+  })
+}
+
 // At full speed the ram adds 6.4 kg in a fifth of a second, and the gauge rounds down.
 const unseen_kg = 7
 
