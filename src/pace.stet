@@ -24,6 +24,24 @@ default Answers = AnswerReader()
 // How long to wait for the last answers before giving the terminal up.
 const time_to_answer = 1s
 
+const time_to_retry = 50ms
+
+// Does the job of `ScreenIo.draw`, but keeps trying. Linux doesn't wake a write to a full
+// pseudo-terminal until nearly all of it has been read, so a slow line would look frozen.
+fn write_frame(frame: [u8]) -> ScreenIo.draw {
+  var written = 0
+  while written > 0 or not tasks.is_canceled() {
+    match tasks.uncanceled(time_to_retry, () => Stdout.write_unbuffered(frame[written..], 0)) {
+      :torn(count) => written += count
+      :timed_out | :canceled => {}
+      // If the terminal has gone, the next read ends the game.
+      :done | :failed(_) | :malformed => return :done
+    }
+  }
+
+  :canceled
+}
+
 // Returns the keys that come with the next input, which may be none.
 fn read_input(max_bytes: Size) -> ScreenIo.read {
   outcome = ScreenIo.read(max_bytes)
@@ -53,7 +71,7 @@ pub PacedScreen is ScreenIo {
     // player sees anything.
     greeting = if frame == 1 { receipt.request(0, size) } else { none }
     Pace.start_writing(Clock.monotonic())
-    outcome = ScreenIo.draw("{greeting else ""}{text}{request else ""}")
+    outcome = write_frame("{greeting else ""}{text}{request else ""}")
     Pace.stop_writing()
     if outcome is :done and request is not none { Pace.add_frame() }
     outcome

@@ -54,7 +54,9 @@ fn Buffers.put_output(edit self, bytes: [u8]) {
 
 fn Buffers.take_output(edit self, max_bytes: Size) -> List<u8> {
   rest = @output.split_off(min(max_bytes, @output.size))
-  wire_changed.wake_all()
+
+  // As on Linux, a write that's waiting isn't told of room until everything has been read.
+  if rest.is_empty() { wire_changed.wake_all() }
   replace(edit @output, rest)
 }
 
@@ -76,8 +78,16 @@ Plug is Stdout {
   fn flush(self) -> Stdout.flush { :done }
 
   fn write_unbuffered(self, data: [u8], _more_ms: Int) -> Stdout.write_unbuffered {
-    if not wire_changed.wait_until(() => Wire.has_room()) { return :canceled }
-    Wire.put_output(data)
+    var written = 0
+    for piece in data.chunks(1000) {
+      if not wire_changed.wait_until(() => Wire.has_room()) {
+        return if written == 0 { :canceled } else { :torn(written) }
+      }
+
+      Wire.put_output(piece)
+      written += piece.size
+    }
+
     :done
   }
 }
@@ -106,6 +116,7 @@ type Seat {
   pane: tui.Pane = tui.Pane.new(80, 24, 0),
   screen: Text = "",
   loads: List<Int> = [],
+  highest_stop: Int = 0,
   has_paused: Bool = false,
 }
 
@@ -120,7 +131,11 @@ fn Seat.read_output(edit self) {
   while @unsent.first() is some((due, _)) and due <= now { Wire.put_input(@unsent.remove(0).1) }
   if output.is_empty() { return }
   @screen = @pane.frame(0).text()
-  if (@number_after("Load ") else @number_after("gave way at")) is some(kg) { @loads.push(kg) }
+  if (@kg_after("Load ") else @kg_after("gave way at")) is some(kg) { @loads.push(kg) }
+  if @screen.cut_text("can stop at").1?.words().first()?.to_int() is some(kg) {
+    @highest_stop = max(@highest_stop, kg)
+  }
+
   if not @loads.is_empty() and @screen.contains(pause_page) { @has_paused = true }
 }
 
@@ -158,12 +173,14 @@ fn Seat.stop_reading(edit self, time: Duration) {
   @is_reading = true
 }
 
-fn Seat.number_after(self, label: Str) -> Int? {
-  (try (try @screen.cut_text(label).1).words().first()).to_int()
+// A number that's only partly drawn has no "kg" after it yet.
+fn Seat.kg_after(self, label: Str) -> Int? {
+  (number, some(_)) = (try @screen.cut_text(label).1).cut_text(" kg") else return none
+  number.trim().to_int()
 }
 
 fn Seat.load(self) -> Int {
-  @number_after("Load ") else panic("there's no gauge on {@screen}")
+  @kg_after("Load ") else panic("there's no gauge on {@screen}")
 }
 
 // Starts shift 1, lets `play` have it as soon as the instructions begin to show, and then quits.
@@ -308,11 +325,11 @@ fn Seat.resume(edit self) {
   _ = @press("\r", "Enter sell")
 }
 
-// Lets the ram press until the gauge says that it can stop at this load or more, and returns where.
-fn Seat.press_until(edit self, kg: Int) -> Int {
+// Lets the ram press until the gauge says that it can stop at this load or more.
+fn Seat.press_until(edit self, kg: Int) {
   loop {
     if @screen.contains(pause_page) { @resume() }
-    if @number_after("can stop at") is some(stop) and stop >= kg { return stop }
+    if @highest_stop >= kg { return }
     @wait(step)
   }
 }
@@ -327,12 +344,12 @@ test "on any line, and however it stalls, a key lands within a fifth of a second
   play_at(Seat { bytes_per_second: 7200 + Int(speed) % 30_000, answers: true }, (edit seat) => {
     Wire.set_capacity(each(1 + Int(capacity), 1_000_000))
     _ = seat.press("w", "pressing")
-    _ = seat.press_until(20)
+    seat.press_until(20)
     seat.stop_reading(step * Int(long_stall))
     seat.wait(200ms)
-    _ = seat.press_until(56 + Int(kg) % 20)
+    seat.press_until(56 + Int(kg) % 20)
     seat.stop_reading(step * (Int(short_stall) % 50))
-    seen = seat.number_after("can stop at") else panic("the ram is still pressing")
+    seen = seat.highest_stop
     _ = seat.press(" ", "holding")
     expect seen <= seat.load() <= seen + unseen_kg
   })
@@ -383,7 +400,7 @@ test "the game plays on after answers have been lost" {
     seat.answers = false
     seat.wait(if is_long { 3s } else { 100ms })
     seat.answers = true
-    _ = seat.press_until(80)
+    seat.press_until(80)
     expect seat.has_paused == is_long
   })
 }
@@ -407,5 +424,15 @@ test "on a slow line, no answer is left for the shell, even before the first scr
       Wire.put_input("\x1a")
       seat.wait(3s)
     }
+  })
+}
+
+test "a slow line that never answers plays on without a pause, and shows every beat" {
+  play_at(Seat { bytes_per_second: each(6000, 11_520) }, (edit seat) => {
+    _ = seat.press("w", "Enter move on")
+    seat.wait(3s)
+    expect not seat.has_paused
+    expect seat.screen.contains("The front leg gave way at 101 kg")
+    for at in 1..seat.loads.size { expect 0 <= seat.loads[at] - seat.loads[at - 1] <= 2 }
   })
 }
