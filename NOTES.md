@@ -3,6 +3,7 @@
 ## Open questions
 - Should a line that needs a second or more for one screen be playable? Each such screen is a wait of a second, so the game pauses, as the ticket says, and again as soon as it's resumed. At 80 by 24 that's a line under about 4,000 bytes a second.
 - Should the game ever give up on a terminal that has answered, and then stops for good but still shows the screen? It can't tell that from a frozen one, so rule 18 wins: the shift pauses again at each Enter, and I have to quit.
+- Should a career survive a disk that writes part of its one sector, and then refuses every write? The save can't be undone then, and the file is left damaged, against rule 14. Only a simulated disk has done it. Surviving it would take a second copy in the file, and the game is to keep no backup.
 
 ## Rules that must always hold
 1. No chair breaks without warning. The joint that breaks has been marked as soft for at least a second by the clock, even in a hurry, and the graph has left its dotted line. Rule 18 says how much of that a terminal may hide.

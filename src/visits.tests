@@ -244,6 +244,28 @@ test "whatever fails, the file opens, and what was shown stands" {
   })
 }
 
+// Most of the faults in the test above come at a frame, so this one is just long enough for a save.
+test "whatever fails during a save, the file opens, and what was shown stands" {
+  scenarios.run(main.main, autostart: false, () => {
+    var player = start_career()
+    is_wreck = each(false, true)
+    player.press("\r", "29 s")
+    if is_wreck { player.press("w", "Load   100 kg") }
+    shown = simulate(() => {
+      player.process.type_text("w")
+      _ = player.process.wait_for_exit(150ms)
+      player.process.signal(:kill)
+      player.process.terminal_output()
+    })
+
+    player = come_back()
+    player.press("\r", "Takings")
+    header = player.screen().lines()[0]
+    if shown.contains("WRECKED") { expect header.contains(" x h h h h h h h ") }
+    if shown.contains("can stop at") { expect not header.contains(" h h h h h h h h ") }
+  })
+}
+
 fn contents_of(path: Str) -> List<u8> {
   scenarios.read_file_bytes(path) else panic("there's no {path}")
 }
