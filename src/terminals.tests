@@ -436,3 +436,20 @@ test "a slow line that never answers plays on without a pause, and shows every b
     for at in 1..seat.loads.size { expect 0 <= seat.loads[at] - seat.loads[at - 1] <= 2 }
   })
 }
+
+test "a terminal can freeze on a verdict without pausing the game" {
+  play_at(Seat { answers: each(false, true) }, (edit seat) => {
+    _ = seat.press("w", "Enter move on")
+    seat.freeze(3s)
+    seat.wait(500ms)
+    expect seat.screen.contains("WRECKED") and not seat.has_paused
+    _ = seat.press("\r", "Chair 2 of 8")
+  })
+}
+
+test "a terminal that answers 0.3 seconds late plays slowly, and never pauses" {
+  play_at(Seat { answers: true, answer_delay: 300ms }, (edit seat) => {
+    _ = seat.press("w", "Creak!")
+    expect seat.press("", "WRECKED") > 1500ms and not seat.has_paused
+  })
+}

@@ -188,6 +188,15 @@ test "a chair that's stopped a tick later gives way, above its limit" {
   expect game.screen().contains("The front leg gave way at 86 kg")
 }
 
+test "a chair that's stronger than the ram sells for $300, and its limit is 300+" {
+  var game = Game(9)
+  game.skip("{keys_to_lean(3)}{up}", 300)
+  game.skip("\r", 60)
+  expect game.screen().contains("Rated 300 kg, and sold for $300.")
+  expect game.screen().contains("Its weakness was dry glue at the backrest.")
+  expect game.screen().contains("back  91  106  127  158  209  300+ [300+] forward")
+}
+
 test "once a chair is being sold, the gauges no longer offer to press on or to stop" {
   var game = Game(9)
   game.skip("{keys_to_lean(3)}{up}", 100)

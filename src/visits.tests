@@ -1,4 +1,5 @@
 // These tests leave a career and come back to it, by running the real main on a simulated machine.
+import codec
 import io
 import tasks
 import extra/tui
@@ -70,6 +71,18 @@ fn sell_first_chair() -> Player {
   player.press(" ", "Rating  84 kg")
   player.press("\r", "SOLD")
   player
+}
+
+test "--help lists the options, and a wrong command line is refused in one line" {
+  scenarios.run(main.main, autostart: false, () => {
+    help = scenarios.run_command("--help")
+    expect help.exit_code == 0
+    expect help.stdout.contains("--seed N") and help.stdout.contains("--career FILE")
+    for wrong in ["--seed x", "--seed -1", "--seed 18446744073709551616", "--fast", "--career"] {
+      refusal = scenarios.run_command(wrong)
+      expect refusal.exit_code == 2 and refusal.stderr.lines().size == 1
+    }
+  })
 }
 
 test "a sale is kept from the moment that it's shown, and an unloaded chair arrives afresh" {
@@ -463,5 +476,50 @@ test "Ctrl-C and signals end the game in the usual way, even if the file is gone
     (way, status) = each(("\x03", 130), ("term", 143))
     player.leave(way)
     expect player.process.exit_code() == status and player.process.stderr().is_empty()
+  })
+}
+
+test "a career that an earlier version saved still opens, and is left as it was" {
+  scenarios.run(main.main, autostart: false, () => {
+    hex = "8472304749e2dfe9ece0838ba6b2c5f4ffe0c0c35b0082d729d86d62c197241828c0a9e60101"
+    progress = codec.from_hex(hex) else panic("it isn't hex")
+    var saved = concat(["The Chair Testing Machine: a career\n", progress])
+    saved.grow_to(508, 0)
+    saved.put_be32(0x1ee07964)
+    scenarios.write_file("career", saved)
+
+    var player = come_back()
+    expect player.screen().contains("shift 1 ")
+    expect player.screen().contains("Monday   Quota $550   Till $0 ")
+    expect contents_of("career") == saved
+    player.press("\r", "ABANDONED")
+    expect player.screen().contains("Chair 2 of 8  Zigzag chair")
+    expect player.screen().contains("Takings $40 ")
+  })
+}
+
+test "putting the file back between Q and Y is in time" {
+  scenarios.run(main.main, autostart: false, () => {
+    var player = start_career()
+    player.press("\r", "29 s")
+    rename("career", "moved")
+    player.press("q", file_is_lost)
+    rename("moved", "career")
+    player.leave("y")
+    expect player.process.exit_code() == 0 and player.process.stderr().is_empty()
+  })
+}
+
+test "a new file at the career's name counts as changed, even with the same bytes" {
+  scenarios.run(main.main, autostart: false, () => {
+    var player = start_career()
+    player.press("\r", "29 s")
+    copy_over("twin", contents_of("career"))
+    rename("twin", "career")
+    player.press("q", file_is_lost)
+    player.leave("y")
+    expect player.process.exit_code() == 1
+    expect player.process.stderr()
+      == "chairs: the career isn't in its file: the file has been replaced\n"
   })
 }
