@@ -17,9 +17,9 @@ type Beat { frame: Size, has_drawn: Bool = false }
 // Frames are numbered from 1.
 pub type Backlog {
   drawn: Size = 0,
-  // The latest frame that the terminal has confirmed. Until it confirms one, it may be a terminal
-  // that never will, so a frame counts as shown once it's written.
-  shown: Size? = none,
+  // The latest frame that the terminal has answered for. Until its first answer, it may be a
+  // terminal that never gives one, so a frame counts as shown once it's written.
+  answered: Size? = none,
   // The last four beats, from the oldest. The next has to wait until the oldest has been shown.
   beats: List<Beat> = List.filled(max_unseen_beats, Beat { frame: 0 }),
   // Whether the game has been stopped since those beats.
@@ -44,9 +44,9 @@ pub fn Backlog.add_frame(edit self) {
 pub fn Backlog.frames_drawn(self) -> Size { @drawn }
 
 // The frames before this one have been shown too, even if their answers were lost.
-pub fn Backlog.confirm(edit self, frame: Size) { @shown = max(@shown else 0, frame) }
+pub fn Backlog.note_answer(edit self, frame: Size) { @answered = max(@answered else 0, frame) }
 
-fn Backlog.has_shown(self, frame: Size) -> Bool { (@shown else @drawn) >= frame }
+fn Backlog.has_shown(self, frame: Size) -> Bool { (@answered else @drawn) >= frame }
 
 pub fn Backlog.is_behind(self) -> Bool { not @has_shown(@drawn) }
 

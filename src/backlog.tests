@@ -1,5 +1,5 @@
 // `beat` says whether it changes the picture, `key` draws a frame between beats, and `page` covers
-// the machine and then puts it back. `answer` shows up to three frames, and confirms the last.
+// the machine and then puts it back. `answer` shows up to three frames, and answers for the last.
 type Event = beat(Bool) | key | page | answer(u8)
 
 // `frames` has the last beat that each frame is a true picture of, or none if it's of a page.
@@ -17,7 +17,7 @@ fn Model.draw(edit self, beat: Int?) {
 
 fn Model.answer(edit self, count: Size) {
   @shown = min(@shown + count, @frames.size)
-  @backlog.confirm(@shown)
+  @backlog.note_answer(@shown)
 }
 
 test "a beat is played only within four of the screen, and always if it has caught up" (
@@ -57,13 +57,13 @@ test "a beat is played only within four of the screen, and always if it has caug
 test "a wait pauses the game once it has lasted a second, and not before" {
   start = Clock.monotonic()
   var backlog = Backlog()
-  backlog.confirm(0)
+  backlog.note_answer(0)
   backlog.add_frame()
   is_writing = each(false, true)
   if is_writing { backlog.start_writing(start - 50ms) }
   expect backlog.take_turn(if is_writing { start + 500ms } else { start }) is :wait
   backlog.stop_writing()
-  backlog.confirm(1)
+  backlog.note_answer(1)
   (waited, turn) = each((999ms, Turn.play), (1s, Turn.pause))
   expect backlog.take_turn(start + waited) == turn
 }

@@ -2,14 +2,14 @@
 import screen_io { ScreenIo }
 import tasks
 import ./backlog { Backlog }
-import ./receipt { AnswerReader }
+import ./query { AnswerReader }
 
 pub shared port Pace = Backlog {
   start_writing,
   stop_writing,
   add_frame,
   frames_drawn,
-  confirm,
+  note_answer,
   is_behind,
   take_turn,
   rest,
@@ -30,6 +30,9 @@ const time_to_retry = 50ms
 // pseudo-terminal until nearly all of it has been read, so a slow line would look frozen.
 fn write_frame(frame: [u8]) -> ScreenIo.draw {
   var written = 0
+
+  // A cancel stops only a frame that hasn't begun. `:canceled` tells term_ui that nothing was
+  // written, and half a frame could leave the terminal in the middle of an escape sequence.
   while written > 0 or not tasks.is_canceled() {
     match tasks.uncanceled(time_to_retry, () => Stdout.write_unbuffered(frame[written..], 0)) {
       :torn(count) => written += count
@@ -46,8 +49,8 @@ fn write_frame(frame: [u8]) -> ScreenIo.draw {
 fn read_input(max_bytes: Size) -> ScreenIo.read {
   outcome = ScreenIo.read(max_bytes)
   :bytes(input) = outcome else return outcome
-  (keys, confirmed) = Answers.sift(input, Pace.frames_drawn())
-  if confirmed is some(frame) { Pace.confirm(frame) }
+  (keys, answered) = Answers.sift(input, Pace.frames_drawn())
+  if answered is some(frame) { Pace.note_answer(frame) }
   :bytes(keys)
 }
 
@@ -65,15 +68,15 @@ pub PacedScreen is ScreenIo {
 
   fn draw(self, text: Str) -> ScreenIo.draw {
     (frame, size) = (Pace.frames_drawn() + 1, ScreenIo.size())
-    request = receipt.request(frame, size)
+    query_after = query.for_frame(frame, size)
 
-    // Asking before the first frame too means that a terminal has answered by the time that the
+    // A query before the first frame too means that a terminal has answered by the time that the
     // player sees anything.
-    greeting = if frame == 1 { receipt.request(0, size) } else { none }
+    query_before = if frame == 1 { query.for_frame(0, size) } else { none }
     Pace.start_writing(Clock.monotonic())
-    outcome = write_frame("{greeting else ""}{text}{request else ""}")
+    outcome = write_frame("{query_before else ""}{text}{query_after else ""}")
     Pace.stop_writing()
-    if outcome is :done and request is not none { Pace.add_frame() }
+    if outcome is :done and query_after is not none { Pace.add_frame() }
     outcome
   }
 

@@ -2,7 +2,7 @@ import extra/tui
 
 fn answer_to(frame: Size, size: (tui.Dimension, tui.Dimension) = (80, 24)) -> Text? {
   var pane = tui.Pane.new(size.0, size.1, 0)
-  answer = pane.push(try request(frame, size))
+  answer = pane.push(try for_frame(frame, size))
   expect pane.frame(0).text().is_blank()
   answer
 }
@@ -12,8 +12,8 @@ test "an answer names its frame, on any terminal that's asked" (frame: u32, late
   answer = answer_to(frame, size)
   expect (answer is none) == (size.0 < 32 or size.1 < 9)
   var reader = AnswerReader()
-  (keys, confirmed) = reader.sift(answer else return, Int(frame) + Int(later))
-  expect keys.is_empty() and confirmed == Size(frame)
+  (keys, answered) = reader.sift(answer else return, Int(frame) + Int(later))
+  expect keys.is_empty() and answered == Size(frame)
 }
 
 test "an answer is found among any keys, wherever a read ends" {
