@@ -1,6 +1,7 @@
 // The state of the whole program. This module knows nothing about the screen.
 import bytes { Bytes }
 import ./career { Career, Settlement }
+import ./ram { tick_length }
 import ./shift { Bookmark, Shift }
 import ./trial { Command, Trial }
 import ./warning { Warnings }
@@ -9,8 +10,11 @@ import ./warning { Warnings }
 // player is asked whether to quit.
 pub type Mode = opening | playing | paused | asking
 
-// The clock beats every 50 ms, and the screen is drawn after each beat. A beat has one tick of the
-// game, or up to this many in a hurry.
+// A beat is one step of the real clock, after which the screen is drawn, and a tick is one step of
+// the game's time. At the usual speed a beat has one tick, and so it's just as long.
+pub const beat_length = tick_length
+
+// In a hurry, a beat has up to this many ticks.
 const hurried_ticks = 5
 
 pub type App {
@@ -206,8 +210,7 @@ spec fn after_waiting(shift: Shift, ticks: Int) -> Shift {
   if ticks <= 0 { shift } else { a_tick_later(after_waiting(shift, ticks - 1)) }
 }
 
-// Moves the game on by a beat.
-pub fn App.tick(edit self) {
+pub fn App.play_beat(edit self) {
   claim if old @mode is not :playing or old @shift.stage is :over {
     identical(self, old self)
   } else if not old @is_hurrying {

@@ -92,7 +92,7 @@ fn take_step(edit app: App, edit model: Model, step: Step) {
       take_step(edit app, edit model, :wait(17))
     }
     :wait(ticks) => for _ in 0..ticks {
-      app.tick()
+      app.play_beat()
       model.watch(app)
     }
     :enter => app.confirm()
@@ -139,7 +139,7 @@ fn ticks_in_each_beat(edit app: App) -> List<Int> {
   app.hurry()
   while app.is_hurrying {
     before = app.shift.trial.readings.size
-    app.tick()
+    app.play_beat()
     ticks.push(app.shift.trial.readings.size - before)
   }
 
@@ -152,7 +152,7 @@ test "a hurry has five ticks in a beat, and stops at the very tick that earns th
   var hurried = copy waited
   ticks = ticks_in_each_beat(edit hurried)
   expect ticks.size <= 12 and ticks[..ticks.size - 1].all(count => count == 5)
-  while waited.shift.trial.record.rating < 40 { waited.tick() }
+  while waited.shift.trial.record.rating < 40 { waited.play_beat() }
   expect hurried == waited
 }
 
@@ -198,14 +198,14 @@ fn Twins.beat(edit self) {
     @shown.push(@hurried.shift.trial.joints.map(joint => Int(joint.softness)))
   }
 
-  @hurried.tick()
+  @hurried.play_beat()
   if was_testing and @hurried.shift.trial.outcome is some(:wrecked(at)) {
     expect 50ms * @beats_marked(at) > 1s
   }
 
   for tick in 0..if @should_hurry { 5 } else { 1 } {
     if tick > 0 and @is_warning_at_risk() { break }
-    @waited.tick()
+    @waited.play_beat()
     if not is_resting_in_a_count(@waited) {
       @should_hurry = false
       break

@@ -1,5 +1,5 @@
 // Keeps track of how far the screen is behind the game, and says when the game has to wait for it.
-import ./ram { tick_length }
+import ./app { beat_length }
 
 // The game may run this many beats past the screen, which is a fifth of a second.
 const max_unseen_beats = 4
@@ -84,7 +84,7 @@ fn Backlog.note_wait(edit self, now: MonotonicTime) {
   if @waiting_since is not none { return }
 
   // term_ui holds the timer up during a write, so that wait counts from the first beat it cost.
-  @waiting_since = if @writing_since is some(start) { start + tick_length } else { now }
+  @waiting_since = if @writing_since is some(start) { start + beat_length } else { now }
 }
 
 // Notes that the game isn't running. A wait goes on until the screen has caught up, so a key that's

@@ -3,19 +3,19 @@ import ./app { App, Progress }
 import ./trial { Command }
 
 pub fn wait(edit app: App, ticks: Int) {
-  for _ in 0..ticks { app.tick() }
+  for _ in 0..ticks { app.play_beat() }
 }
 
 // Brings the ram to rest at just this load, which mustn't be less than it has now.
 pub fn rest_at(edit app: App, kg: Int) {
-  while app.shift.stage is :arriving { app.tick() }
+  while app.shift.stage is :arriving { app.play_beat() }
   while app.shift.stage is :testing and app.shift.trial.ram.load < kg * 1000 {
     app.obey(order_to_reach(app, kg))
-    app.tick()
+    app.play_beat()
   }
 
   app.obey(:drive(:hold))
-  while app.shift.stage is :testing and app.shift.trial.ram.speed != 0 { app.tick() }
+  while app.shift.stage is :testing and app.shift.trial.ram.speed != 0 { app.play_beat() }
 }
 
 // Presses if the ram could still stop at this load after a tick of that, and otherwise holds.
@@ -34,10 +34,10 @@ pub fn earn_rating(edit app: App, kg: Int) {
     app.obey(if notches > 0 { :lean_forward } else { :lean_back })
   }
 
-  while app.shift.stage is :arriving or app.shift.trial.ram.lean != lean { app.tick() }
+  while app.shift.stage is :arriving or app.shift.trial.ram.lean != lean { app.play_beat() }
   while app.shift.stage is :testing and app.shift.trial.record.rating < kg {
     app.obey(order_to_reach(app, kg))
-    app.tick()
+    app.play_beat()
   }
 }
 
@@ -45,13 +45,13 @@ pub fn earn_rating(edit app: App, kg: Int) {
 pub fn sell(edit app: App, dollars: Int) {
   earn_rating(edit app, dollars)
   app.confirm()
-  while app.shift.stage is :testing { app.tick() }
+  while app.shift.stage is :testing { app.play_beat() }
 }
 
 pub fn move_on(edit app: App) {
   wait(edit app, 20)
   app.confirm()
-  while app.shift.stage is :leaving { app.tick() }
+  while app.shift.stage is :leaving { app.play_beat() }
 }
 
 // Sells each chair for its best limit until the takings come to this, and leaves the rest unsold.

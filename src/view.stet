@@ -1,13 +1,12 @@
 // What the screen shows, and what each key does.
 import extra/term_ui as ui
 import extra/tui
-import ./app { App }
+import ./app { App, beat_length }
 import ./graph
 import ./instruments
 import ./pace { Pace }
 import ./pages
 import ./palette
-import ./ram { tick_length }
 import ./scene
 import ./shift { Shift }
 import ./trial { Command }
@@ -75,17 +74,17 @@ fn show_machine(shift: Shift, quota: Size?, is_hurrying: Bool, columns: Size) {
 
 // This runs again after every key or timer, so change the state only inside a handler, or in a way
 // that can be repeated. `size` is the terminal's own, since the one from `ui.with_size` is still
-// the old one for a tick that falls due at a resize.
+// the old one for a beat that falls due at a resize.
 pub fn update(edit app: App, size: (Int, Int)) {
   // The game moves on by one beat at most, and only when a timer of 50 ms has gone off.
-  claim before App.tick(_) { ui.every(_, 50ms) returned true }
-  claim App.tick.calls.size <= 1
+  claim before App.play_beat(_) { ui.every(_, 50ms) returned true }
+  claim App.play_beat.calls.size <= 1
 
   // And then only if it needn't wait for the screen.
-  claim before App.tick(_) { last Pace.take_turn returned :play }
+  claim before App.play_beat(_) { last Pace.take_turn returned :play }
 
   // So only time can add to a warning.
-  claim if App.tick never called { app.warnings == old app.warnings }
+  claim if App.play_beat never called { app.warnings == old app.warnings }
 
   // Only F starts a hurry.
   claim if app.is_hurrying and not old app.is_hurrying { App.hurry called }
@@ -103,9 +102,9 @@ pub fn update(edit app: App, size: (Int, Int)) {
   app.set_room(size.0 >= needed_size.0 and size.1 >= needed_size.1)
   if not app.is_running() { Pace.rest() }
   handle_keys(edit app)
-  if app.is_running() and ui.every("tick", tick_length) {
+  if app.is_running() and ui.every("beat", beat_length) {
     match Pace.take_turn(Clock.monotonic()) {
-      :play => app.tick()
+      :play => app.play_beat()
       :wait => {}
       :pause => app.pause()
     }

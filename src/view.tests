@@ -37,15 +37,15 @@ fn Game.screen(edit self) -> Text {
     .text()
 }
 
-// Types the keys, and then lets some ticks pass.
-fn Game.play(edit self, keys: Str, ticks: Int) {
+// Types the keys, and then lets some beats pass.
+fn Game.play(edit self, keys: Str, beats: Int) {
   @session.send_keys(keys)
   _ = @screen()
 
   // Nothing resumes a Session after Ctrl-Z, so it would take no more keys.
   if keys == ctrl_z { @session = ui.Session.new(@size) }
-  for _ in 0..ticks {
-    @session.advance(tick_length)
+  for _ in 0..beats {
+    @session.advance(beat_length)
     _ = @screen()
   }
 }
@@ -261,7 +261,7 @@ test "the screen offers only what the ram will do" (
 test "a wreck is crossed off, and Enter is offered only once it works" {
   var game = Game(1)
   game.play(up, 0)
-  while game.app.shift.stage is :testing { game.app.tick() }
+  while game.app.shift.stage is :testing { game.app.play_beat() }
   game.play("", 19)
   expect game.screen().contains("x h h h h h h h   Takings $0")
   expect not game.screen().contains("Enter move on")
@@ -292,10 +292,10 @@ fn keys_to_lean(notches: Int) -> Text {
   right.repeat(max(notches, 0)) + left.repeat(max(-notches, 0))
 }
 
-// Lets ticks pass without drawing them, to save time.
-fn Game.skip(edit self, keys: Str, ticks: Int) {
+// Lets beats pass without drawing them, to save time.
+fn Game.skip(edit self, keys: Str, beats: Int) {
   @play(keys, 0)
-  for _ in 0..ticks { @app.tick() }
+  for _ in 0..beats { @app.play_beat() }
 }
 
 // These two say what the screen should, without the help of the code that draws it.
@@ -382,7 +382,7 @@ fn styled_screen(shift: Shift, quota: Size? = none) -> List<List<tui.Run>> {
 test "the creak stands out, in the style of an alarm" {
   var game = Game(1)
   game.skip(up, 0)
-  while not game.app.shift.trial.is_soft() { game.app.tick() }
+  while not game.app.shift.trial.is_soft() { game.app.play_beat() }
   alarms = styled_screen(game.app.shift)[22].filter(run => run.style == palette.alarm)
   expect alarms.map(run => "{run.text.trim()}") == ["Creak!"]
 }
@@ -661,7 +661,7 @@ fn Tour.new(stage: shift.Stage?) -> Tour {
   goal = stage else return Tour { game, page: :opening }
   game.skip("\r", 0)
   while game.app.shift.stage != goal {
-    if game.app.shift.can_move_on() { game.skip("\r", 0) } else { game.app.tick() }
+    if game.app.shift.can_move_on() { game.skip("\r", 0) } else { game.app.play_beat() }
   }
 
   Tour { game, page: if goal is :over { :report } else { :machine } }
@@ -693,7 +693,7 @@ fn Tour.check_notice(self, screen: Str) {
   if (columns >= 60 and rows >= 2) or (columns >= 12 and rows >= 12) { expect shown == whole }
 }
 
-// A tick falls due just as the size changes, and passes only if there's room before and after.
+// A beat falls due just as the size changes, and passes only if there's room before and after.
 fn Tour.resize(edit self, size: (Int, Int)) {
   @game.resize(size)
   if @page is :machine and not @has_room() { @page = :pause }
@@ -714,7 +714,7 @@ fn Tour.press(edit self, key: Str) {
 fn Tour.wait(edit self) {
   var expected = copy @game.app.shift
   if @page is :machine { expected.tick() }
-  @game.session.advance(tick_length)
+  @game.session.advance(beat_length)
   _ = @game.screen()
   expect @game.app.shift == expected
   if expected.stage is :over and @page is :machine { @page = :report }
@@ -796,7 +796,7 @@ test "any keys can be played on a screen of any size" (
   var game = Game.of(App(seed), (Int(columns), Int(rows) % 64))
   game.play("\r", 0)
   for (key, ticks) in moves.first_items(24) {
-    for _ in 0..Int(ticks) % 100 { game.app.tick() }
+    for _ in 0..Int(ticks) % 100 { game.app.play_beat() }
     game.play(keys[Int(key) % keys.size], 0)
   }
 
