@@ -175,15 +175,20 @@ pub fn App.set_room(edit self, has_room: Bool) {
   @has_room = has_room
 }
 
-pub fn App.toggle_pause(edit self) {
+// Leaves the opening instructions, a pause or the question about quitting. Without room, it can
+// only take the question back.
+fn App.play_on(edit self) {
   claim identical(@shift, old @shift)
 
-  @is_hurrying = false
-  if @has_room {
-    @mode = if @mode is :playing { :paused } else { :playing }
-  } else if @mode is :asking {
-    @mode = :paused
-  }
+  if @has_room { @mode = :playing } else if @mode is :asking { @mode = :paused }
+}
+
+// Does what P does. It brings up the instructions from the report too.
+pub fn App.pause_or_play_on(edit self) {
+  claim identical(@shift, old @shift)
+
+  if @mode is not :playing { return @play_on() }
+  if @has_room { (@mode, @is_hurrying) = (:paused, false) }
 }
 
 pub fn App.ask_to_quit(edit self) {
@@ -281,7 +286,7 @@ pub fn App.confirm(edit self) {
   // Going back to play doesn't also sell the chair or dismiss its verdict.
   claim if old @mode is not :playing { identical(@shift, old @shift) }
 
-  if @mode is not :playing { return @toggle_pause() }
+  if @mode is not :playing { return @play_on() }
   match @shift.stage {
     :testing => @obey(:drive(:lift))
     :verdict => @shift.move_on()

@@ -96,7 +96,7 @@ fn take_step(edit app: App, edit model: Model, step: Step) {
       model.watch(app)
     }
     :enter => app.confirm()
-    :pause => app.toggle_pause()
+    :pause => app.pause_or_play_on()
     :next => {
       if app.shows_report() { model.start_next_shift() }
       app.start_next_shift()
@@ -217,7 +217,7 @@ fn make_move(edit app: App, move: Move) {
   match move {
     :order(command) => app.obey(command)
     :enter => app.confirm()
-    :pause => app.toggle_pause()
+    :pause => app.pause_or_play_on()
     :ask => app.ask_to_quit()
     :room(has_room) => app.set_room(has_room)
     :rest(_) | :wait(_) | :hurry => {}

@@ -36,7 +36,7 @@ fn handle_keys(edit app: App) {
     if app.is_mid_shift() { app.ask_to_quit() } else { ui.quit() }
   }
 
-  if is_letter_pressed('p') { app.toggle_pause() }
+  if is_letter_pressed('p') { app.pause_or_play_on() }
   if is_letter_pressed('n') { app.start_next_shift() }
   if is_letter_pressed('f') { app.hurry() }
   if ui.is_pressed(:enter) { app.confirm() }
