@@ -5,14 +5,11 @@ import ./palette
 import ./ram { Lean, Ram, max_kg, max_lean, ticks_per_second, whole_kg }
 import ./rating { count_ticks }
 import ./shift { Shift }
+import ./styled { line, run }
 import ./trial { Trial }
 
 const count_cells = 15
 const urgent_seconds = 6
-
-pub fn run(take text: Text, style: tui.Style = palette.plain) -> Run { Run { text, style } }
-
-pub fn line(take runs: List<Run>) { ui.styled_text(runs, wraps: false) }
 
 pub fn lean_name(lean: Lean) -> Text {
   if lean > 0 { "forward {lean}" } else if lean < 0 { "back {-lean}" } else { "upright" }

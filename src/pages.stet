@@ -4,10 +4,10 @@ import extra/term_ui as ui
 import ./app { App }
 import ./career { Career, Settlement }
 import ./chair { Chair }
-import ./instruments { line, run }
 import ./palette
 import ./rating { count_seconds }
 import ./shift { price }
+import ./styled { line, run }
 import ./trial { Outcome }
 import ./verdict
 

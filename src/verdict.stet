@@ -2,10 +2,11 @@
 import extra/term_ui as ui
 import extra/tui { Run }
 import ./chair { Chair }
-import ./instruments { lean_name, line, run }
+import ./instruments { lean_name }
 import ./palette
 import ./ram { max_kg, max_lean, whole_kg }
 import ./shift { price }
+import ./styled { line, run }
 import ./trial { Outcome, Trial }
 
 pub fn weakness(chair: Chair) -> Text {
