@@ -5,7 +5,7 @@ import ./chair { kilograms }
 import ./dots { Dots }
 import ./palette
 import ./point { Point }
-import ./ram { Grams, grams_per_kg, max_kg }
+import ./ram { Grams, grams_per_kg, max_kg, whole_kg }
 import ./trial { Trial }
 
 // The load axis grows in steps, to keep the trace large.
@@ -27,7 +27,7 @@ type Plot { dots: Dots, top_load: Grams, top_give: F64 }
 fn Plot.new(trial: Trial, columns: Size, rows: Size) -> Plot {
   before_lean = trial.readings.find_last_where(reading => reading.lean != trial.ram.lean) else -1
   loads = trial.readings[before_lean + 1..].map(reading => reading.load)
-  peak_kg = (loads.max() else 0) / grams_per_kg
+  peak_kg = whole_kg(loads.max() else 0)
   top_load = min((peak_kg + 10).round_up(axis_step_kg), max_kg) * grams_per_kg
   top_give = headroom * trial.chair.firm_give(trial.ram.lean, top_load)
   Plot { dots: Dots(columns, rows), top_load, top_give }
@@ -73,7 +73,7 @@ fn draw_axes(edit screen: tui.Frame, plot: Plot) {
   )
   screen.put(0, top_margin, millimeters(plot.top_give).pad_start(left_margin - 1), palette.faint)
 
-  top_kg = plot.top_load / grams_per_kg
+  top_kg = whole_kg(plot.top_load)
   end_label = "{top_kg} kg"
   screen.put(left_margin - 1, axis_row + 1, "0", palette.faint)
   screen.put((left_margin + screen.columns) / 2 - 1, axis_row + 1, "{top_kg / 2}", palette.faint)

@@ -1,5 +1,5 @@
 // Keeps the loads that a chair has held, and works out its rating from them.
-import ./ram { Grams, grams_per_kg, ticks_per_second }
+import ./ram { Grams, ticks_per_second, whole_kg }
 
 pub const count_seconds = 3
 pub const count_ticks = count_seconds * ticks_per_second
@@ -28,12 +28,12 @@ pub fn Record.add(edit self, load: Grams) {
   if @loads.size < count_ticks { return }
   lowest = @loads[@loads.size - count_ticks..].min() else panic("a count isn't empty")
   prove was_held(@loads, @loads.size - 60, lowest / 1000)
-  @rating = max(@rating, lowest / grams_per_kg)
+  @rating = max(@rating, whole_kg(lowest))
 }
 
 // Returns how many ticks of the count have passed with at least this load on the chair.
 pub fn Record.ticks_counted(self, kg: Int) -> Size {
   recent = @loads.last_items(count_ticks)
-  last_dip = recent.find_last_where(load => load / grams_per_kg < kg) else return recent.size
+  last_dip = recent.find_last_where(load => whole_kg(load) < kg) else return recent.size
   recent.size - last_dip - 1
 }
