@@ -90,7 +90,8 @@ pub spec fn Trial.is_same_tick(self, before: Trial) -> Bool {
     and @ram.lean == before.ram.lean
 }
 
-// Whether just one tick has passed since `before`, in which the ram kept its momentum.
+// Whether just one tick has passed since `before`, in which the ram kept its momentum, even if
+// the time ran out.
 pub spec fn Trial.is_next_tick(self, before: Trial) -> Bool {
   identical(@chair, before.chair)
     and @readings.size == before.readings.size + 1
@@ -156,9 +157,6 @@ pub fn Trial.tick(edit self) {
   claim if old @outcome is none and @outcome is not some(:wrecked(_)) {
     @record.loads == old @record.loads + [@ram.load]
   }
-
-  // The ram keeps its momentum, even when the time runs out.
-  claim if old @ram.speed > 0 and @ram.load < 300_000 { @ram.speed >= old @ram.speed - 80 }
 
   // Only the player can lift the ram in the first 30 seconds.
   claim if old @readings.size < 600 { @ram.drive == old @ram.drive }
