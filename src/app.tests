@@ -1,5 +1,5 @@
 import ./career { Day }
-import ./player { come_back, move_on, start_career, take_in_all }
+import ./player { Machine, come_back, move_on, start_career, take_in_all }
 import ./ram { Lean }
 import ./trial { Outcome }
 
@@ -129,7 +129,7 @@ test "however it's played and left, a career follows the model" (seed: u64, step
 fn resting_at(seed: u64, kg: Int) -> App {
   var app = App(seed)
   app.confirm()
-  player.rest_at(edit app, kg)
+  app.rest_at(kg)
   app
 }
 
@@ -148,7 +148,7 @@ fn ticks_in_each_beat(edit app: App) -> List<Int> {
 
 test "a hurry has five ticks in a beat, and stops at the very tick that earns the rating" {
   var waited = resting_at(1, 40)
-  player.wait(edit waited, each(0..5))
+  waited.wait(each(0..5))
   var hurried = copy waited
   ticks = ticks_in_each_beat(edit hurried)
   expect ticks.size <= 12 and ticks[..ticks.size - 1].all(count => count == 5)
@@ -224,9 +224,17 @@ fn make_move(edit app: App, move: Move) {
   }
 }
 
-fn Twins.rest_at(edit self, kg: Int) {
+Twins is Machine {
+  fn present_trial(self) -> read Trial { @hurried.shift.trial }
+  fn is_arriving(self) -> Bool { @hurried.is_arriving() }
+  fn order(edit self, command: Command) { @play(:order(command)) }
+  fn step(edit self) { @beat() }
+}
+
+// Unlike the player's `rest_at`, this may find the game paused, or the ram on its way down.
+fn Twins.try_to_rest_at(edit self, kg: Int) {
   loop {
-    @play(:order(player.order_to_reach(@hurried, kg)))
+    @steer_to(kg)
     ram = @hurried.shift.trial.ram
     if not @hurried.is_running() or @hurried.shift.stage is not :testing { return }
     if ram.speed == 0 and ram.load >= 1000 * kg { return @play(:order(:drive(:hold))) }
@@ -236,8 +244,8 @@ fn Twins.rest_at(edit self, kg: Int) {
 
 fn Twins.play(edit self, move: Move) {
   match move {
-    :rest(kg) => @rest_at(min(@hurried.shift.trial.ram.load / 1000 + Int(kg) % 64, 300))
-    :wait(beats) => for _ in 0..Int(beats) % 32 { @beat() }
+    :rest(kg) => @try_to_rest_at(min(@hurried.shift.trial.ram.load / 1000 + Int(kg) % 64, 300))
+    :wait(beats) => @wait(Int(beats) % 32)
     :hurry => {
       @hurried.hurry()
       @should_hurry = is_resting_in_a_count(@waited)
@@ -266,13 +274,6 @@ test "however it's played, a hurried game follows the model, and is the game of 
   }
 }
 
-fn Twins.lean_to(edit self, lean: Lean) {
-  notches = lean - @hurried.shift.trial.ram.aim
-  for _ in 0..notches.abs() {
-    @play(:order(if notches > 0 { :lean_forward } else { :lean_back }))
-  }
-}
-
 test "a joint has its second's warning, even if it's hurried near its limit and then pressed" (
   seed: u64,
   lean: Lean,
@@ -283,7 +284,7 @@ test "a joint has its second's warning, even if it's hurried near its limit and 
   chair = copy twins.hurried.shift.trial.chair
   twins.lean_to(chair.best_lean())
   twins.play(:wait(12))
-  twins.rest_at(min(chair.limit_kg(lean) - 4 + Int(over) % 16, 300))
+  twins.try_to_rest_at(min(chair.limit_kg(lean) - 4 + Int(over) % 16, 300))
   twins.lean_to(lean)
   for move in [Move.hurry, :wait(beats), :order(:drive(:press)), :wait(31), :wait(31)] {
     twins.play(move)
@@ -295,7 +296,7 @@ test "a hurry waits only while a warning is at risk, and then picks up again" {
   var app = resting_at(1, 60)
   is_warned = each(false, true)
   for _ in 0..2 { app.obey(:lean_forward) }
-  if is_warned { player.wait(edit app, 25) }
+  if is_warned { app.wait(25) }
   app.obey(:lean_forward)
   ticks = ticks_in_each_beat(edit app)
   expect app.shift.trial.record.rating == 60

@@ -1,21 +1,17 @@
-import random
 import ./chair { Chair }
 import ./design { Design }
 import ./picture { Picture, is_near }
+import ./player { Machine, trial_from }
 import ./ram { Drive, Lean }
 import ./shift { Shift }
 import ./trial { Command, Reading }
 
 // Leans, and then presses until the chair breaks or the ram lifts.
 fn pressed_to_the_end(kind: Design, seed: u64, lean: Lean) -> Trial {
-  var rng = random.new(seed)
-  var trial = Trial(Chair(kind, edit rng))
-  for _ in 0..lean.abs() {
-    trial.obey(if lean > 0 { :lean_forward } else { :lean_back })
-  }
-
+  var trial = trial_from(kind, seed)
+  trial.lean_to(lean)
   trial.obey(:drive(:press))
-  while trial.outcome is none { trial.tick() }
+  trial.wait_for_outcome()
   trial
 }
 
@@ -43,8 +39,7 @@ test "the graph has its axes, and says how far the give is over the line" {
 // Presses for up to this many ticks, and leans a notch after `turn` of them. Returns the trial, and
 // the test's own note of each tick.
 fn pressed_for(kind: Design, seed: u64, ticks: Int, turn: Int) -> (Trial, List<Reading>) {
-  var rng = random.new(seed), notes = List<Reading>()
-  var trial = Trial(Chair(kind, edit rng))
+  var trial = trial_from(kind, seed), notes = List<Reading>()
   trial.obey(:drive(:press))
   while trial.outcome is none and notes.size < ticks {
     if notes.size == turn {
@@ -160,18 +155,16 @@ type Play { trial: Trial, earlier: List<Trial> = [] }
 
 fn Play.new(chair: Chair) -> Play { Play { trial: Trial(chair) } }
 
-fn Play.wait(edit self, ticks: Int) {
-  for _ in 0..ticks {
+Play is Machine {
+  fn present_trial(self) -> read Trial { @trial }
+  fn order(edit self, command: Command) { @trial.obey(command) }
+
+  fn step(edit self) {
     if @trial.outcome is not none { return }
     if @earlier.size == 5 { _ = @earlier.remove(0) }
     @earlier.push(@trial)
     @trial.tick()
   }
-}
-
-fn Play.lean_to(edit self, lean: Lean) {
-  command: Command = if lean > @trial.ram.aim { :lean_forward } else { :lean_back }
-  for _ in 0..(lean - @trial.ram.aim).abs() { @trial.obey(command) }
 }
 
 // Leans, and then drives the ram until it would come to rest at about this load.
@@ -203,8 +196,7 @@ test "the trace rises by a row before a break, even after a far greater load" (
   kind: Design,
   seed: u64,
 ) {
-  var rng = random.new(seed)
-  chair = Chair(kind, edit rng)
+  chair = trial_from(kind, seed).chair
   best = chair.best_lean()
   worst = List.filled_by(7, at => Lean(at - 3)).min_by(lean => chair.limit_kg(lean)) else 0
   var play = Play(chair)
@@ -222,8 +214,7 @@ test "the trace rises by a row before a break, whatever the loads and leans befo
   last: Lean,
   ending: Drive,
 ) {
-  var rng = random.new(seed)
-  chair = Chair(kind, edit rng)
+  chair = trial_from(kind, seed).chair
   best = chair.best_lean()
   var play = Play(chair)
   play.go_to(best, chair.limit_kg(best) - 4)

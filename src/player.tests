@@ -1,42 +1,95 @@
 // A player for the tests, who has only the orders that the keys give.
+import random
 import ./app { App, Progress }
-import ./trial { Command }
+import ./chair { Chair }
+import ./design { Design }
+import ./ram { Lean }
+import ./shift { Shift }
+import ./trial { Command, Trial }
 
-pub fn wait(edit app: App, ticks: Int) {
-  for _ in 0..ticks { app.play_beat() }
+// Whatever the player can work the ram of. A step is a tick, or for an app, a beat.
+pub trait Machine {
+  present_trial(self) -> read Trial
+  is_arriving(self) -> Bool { false }
+  order(edit self, command: Command)
+  step(edit self)
 }
 
-// Brings the ram to rest at just this load, which mustn't be less than it has now.
-pub fn rest_at(edit app: App, kg: Int) {
-  while app.shift.stage is :arriving { app.play_beat() }
-  while app.shift.stage is :testing and app.shift.trial.ram.load < kg * 1000 {
-    app.obey(order_to_reach(app, kg))
-    app.play_beat()
-  }
+Trial is Machine {
+  fn present_trial(self) -> read Trial { self }
+  fn order(edit self, command: Command) { @obey(command) }
+  fn step(edit self) { @tick() }
+}
 
-  app.obey(:drive(:hold))
-  while app.shift.stage is :testing and app.shift.trial.ram.speed != 0 { app.play_beat() }
+Shift is Machine {
+  fn present_trial(self) -> read Trial { @trial }
+  fn is_arriving(self) -> Bool { @stage is :arriving }
+  fn order(edit self, command: Command) { @obey(command) }
+  fn step(edit self) { @tick() }
+}
+
+App is Machine {
+  fn present_trial(self) -> read Trial { @shift.trial }
+  fn is_arriving(self) -> Bool { @shift.is_arriving() }
+  fn order(edit self, command: Command) { @obey(command) }
+  fn step(edit self) { @play_beat() }
+}
+
+pub fn trial_from(kind: Design, seed: u64) -> Trial {
+  var rng = random.new(seed)
+  Trial(Chair(kind, edit rng))
+}
+
+pub fn Machine.wait(edit self, steps: Int) {
+  for _ in 0..steps { @step() }
+}
+
+pub fn Machine.wait_for_chair(edit self) {
+  while @is_arriving() { @step() }
+}
+
+pub fn Machine.has_outcome(self) -> Bool { @present_trial().outcome is not none }
+
+pub fn Machine.wait_for_outcome(edit self) {
+  while not @has_outcome() { @step() }
+}
+
+// Only gives the orders. The ram then takes up to four ticks for each notch.
+pub fn Machine.lean_to(edit self, lean: Lean) {
+  notches = lean - @present_trial().ram.aim
+  for _ in 0..notches.abs() {
+    @order(if notches > 0 { :lean_forward } else { :lean_back })
+  }
 }
 
 // Presses if the ram could still stop at this load after a tick of that, and otherwise holds.
-pub fn order_to_reach(app: App, kg: Int) -> Command {
-  var pressed = copy app.shift.trial.ram
+pub fn Machine.steer_to(edit self, kg: Int) {
+  var pressed = copy @present_trial().ram
   pressed.drive = :press
   pressed.tick()
-  :drive(if pressed.resting_load() < (kg + 1) * 1000 { :press } else { :hold })
+  @order(:drive(if pressed.resting_load() < (kg + 1) * 1000 { :press } else { :hold }))
+}
+
+// Brings the ram to rest at just this load, which mustn't be less than it has now. It stops short
+// if the chair gets its outcome first.
+pub fn Machine.rest_at(edit self, kg: Int) {
+  @wait_for_chair()
+  while not @has_outcome() and @present_trial().ram.load < kg * 1000 {
+    @steer_to(kg)
+    @step()
+  }
+
+  @order(:drive(:hold))
+  while not @has_outcome() and @present_trial().ram.speed != 0 { @step() }
 }
 
 // Leans the way that suits the next chair best, and has it rated at just this load.
 pub fn earn_rating(edit app: App, kg: Int) {
   lean = app.shift.trial.chair.best_lean()
-  notches = lean - app.shift.trial.ram.aim
-  for _ in 0..notches.abs() {
-    app.obey(if notches > 0 { :lean_forward } else { :lean_back })
-  }
-
+  app.lean_to(lean)
   while app.shift.stage is :arriving or app.shift.trial.ram.lean != lean { app.play_beat() }
   while app.shift.stage is :testing and app.shift.trial.record.rating < kg {
-    app.obey(order_to_reach(app, kg))
+    app.steer_to(kg)
     app.play_beat()
   }
 }
@@ -45,11 +98,11 @@ pub fn earn_rating(edit app: App, kg: Int) {
 pub fn sell(edit app: App, dollars: Int) {
   earn_rating(edit app, dollars)
   app.confirm()
-  while app.shift.stage is :testing { app.play_beat() }
+  app.wait_for_outcome()
 }
 
 pub fn move_on(edit app: App) {
-  wait(edit app, 20)
+  app.wait(20)
   app.confirm()
   while app.shift.stage is :leaving { app.play_beat() }
 }

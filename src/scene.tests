@@ -1,4 +1,5 @@
 import ./picture { Picture, is_near }
+import ./player { Machine }
 import ./ram { Lean }
 
 // Where the middle of the belt is in dots, and how many dots a centimeter takes. `small` is the
@@ -14,16 +15,6 @@ fn Camera.photograph(self, shift: Shift) -> Picture {
   var screen = tui.Frame.new((@columns, @rows))
   draw(edit screen, shift)
   Picture(screen)
-}
-
-fn Shift.wait(edit self, ticks: Int) {
-  for _ in 0..ticks { @tick() }
-}
-
-fn Shift.lean_to(edit self, lean: Lean) {
-  while @trial.ram.aim != lean and @trial.ram.drive is not :lift and @trial.outcome is none {
-    @obey(if lean > @trial.ram.aim { :lean_forward } else { :lean_back })
-  }
 }
 
 // Returns the shift in each tick of its first trial. The ram presses all the while, and changes

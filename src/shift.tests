@@ -1,27 +1,21 @@
-fn Shift.wait(edit self, ticks: Int) {
-  for _ in 0..ticks { @tick() }
-}
-
-fn Shift.wait_for(edit self, stage: Stage) {
-  while @stage != stage { @tick() }
-}
+import ./player { Machine }
 
 // Takes the ram to 32 kg, which any chair holds, and sells.
 fn Shift.sell_cheaply(edit self) {
-  @wait_for(:testing)
+  @wait_for_chair()
   @obey(:drive(:press))
   @wait(20)
   @obey(:drive(:hold))
   @wait(80)
   @obey(:drive(:lift))
-  @wait_for(:verdict)
+  @wait_for_outcome()
 }
 
 // Leaning back, the full ram is too much for any chair.
 fn Shift.wreck(edit self) {
   for _ in 0..3 { @obey(:lean_back) }
   @obey(:drive(:press))
-  @wait_for(:verdict)
+  @wait_for_outcome()
 }
 
 test "a shift is eight chairs, and only those that are sold earn anything" (seed: u64) {
@@ -98,7 +92,7 @@ test "a chair that has had no load arrives afresh, though the ram has leaned and
 
 test "a chair that has had any load is abandoned, even after backing off" {
   var shift = Shift(1)
-  shift.wait_for(:testing)
+  shift.wait_for_chair()
   shift.obey(:drive(:press))
   shift.wait(each(1, 20))
   shift.obey(:drive(each(:hold, :back_off)))

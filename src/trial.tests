@@ -1,36 +1,9 @@
 import random
 import ./design { Design }
+import ./player { Machine, trial_from }
 
-fn trial_from(kind: Design, seed: u64) -> Trial {
-  var rng = random.new(seed)
-  Trial(Chair(kind, edit rng))
-}
-
-fn Trial.wait(edit self, ticks: Int) {
-  for _ in 0..ticks { @tick() }
-}
-
-fn Trial.lean_to(edit self, lean: Lean) {
-  for _ in 0..lean.abs() {
-    @obey(if lean > 0 { :lean_forward } else { :lean_back })
-  }
-
-  @wait(12)
-}
-
-// Brings the ram to rest at this whole load, or as near as it gets before the chair is done.
-fn Trial.load_to(edit self, kg: Int) {
-  while @outcome is none and (@ram.load < kg * 1000 or @ram.speed != 0) {
-    var pressed = copy @ram
-    pressed.drive = :press
-    pressed.tick()
-    is_short = @ram.resting_load() < kg * 1000 and pressed.resting_load() < (kg + 1) * 1000
-    @obey(:drive(if is_short { :press } else { :hold }))
-    @tick()
-  }
-
-  @obey(:drive(:hold))
-}
+// Long enough for the ram to lean all the way from upright.
+const ticks_to_lean = 12
 
 test "a chair holds at its limit, and breaks a kilogram over it" (
   kind: Design,
@@ -40,12 +13,13 @@ test "a chair holds at its limit, and breaks a kilogram over it" (
   var trial = trial_from(kind, seed)
   limit = trial.chair.limit_kg(lean)
   trial.lean_to(lean)
-  trial.load_to(limit)
+  trial.wait(ticks_to_lean)
+  trial.rest_at(limit)
   trial.wait(60)
   expect trial.outcome is none and trial.record.rating == limit
 
   if limit < ram.max_kg {
-    trial.load_to(limit + 1)
+    trial.rest_at(limit + 1)
     trial.wait(60)
     expect trial.outcome is some(:wrecked(_)) and trial.record.rating <= limit
   }
@@ -59,6 +33,7 @@ test "wherever the ram stops, a chair breaks just if the gauge is over its limit
   var trial = trial_from(kind, seed)
   limit = trial.chair.limit_kg(lean)
   trial.lean_to(lean)
+  trial.wait(ticks_to_lean)
 
   // Each tick at full speed adds 1.6 kg, so these stops fall on both sides of the limit.
   trial.obey(:drive(:press))
@@ -76,7 +51,7 @@ test "wherever the ram stops, a chair breaks just if the gauge is over its limit
 
 test "selling lifts the ram for good, and rates the chair" {
   var trial = trial_from(:kitchen, 1)
-  trial.load_to(30)
+  trial.rest_at(30)
   trial.wait(60)
   trial.obey(:drive(:lift))
   trial.obey(:drive(:press))
@@ -86,8 +61,9 @@ test "selling lifts the ram for good, and rates the chair" {
 
 test "the lean may change during a count" {
   var trial = trial_from(:kitchen, 1)
-  trial.load_to(30)
+  trial.rest_at(30)
   trial.lean_to(3)
+  trial.wait(ticks_to_lean)
   expect trial.ram.lean == 3 and trial.record.rating < 30
   trial.wait(48)
   expect trial.record.rating == 30
@@ -105,7 +81,7 @@ test "a chair can't be sold before it has a rating, and the ram backs off instea
 test "the ram lifts when the time is up" {
   var trial = trial_from(:kitchen, 1)
   kg = each(0, 30)
-  trial.load_to(kg)
+  trial.rest_at(kg)
   trial.wait(trial.ticks_left())
   expect trial.outcome is none
   trial.wait(20)
@@ -114,7 +90,7 @@ test "the ram lifts when the time is up" {
 
 test "selling at the last moment doesn't save a chair from the ram's momentum" {
   var trial = trial_from(:kitchen, 1)
-  trial.load_to(10)
+  trial.rest_at(10)
   trial.wait(60)
   trial.obey(:drive(:press))
   while trial.softnesses().all(softness => softness < 800) { trial.tick() }
@@ -130,6 +106,7 @@ fn Trial.best_limit(self) -> Int { @chair.limit_kg(@chair.best_lean()) }
 fn Trial.rock(edit self, from: Lean, half: Int, after_tick: fn(Trial)) {
   best = @best_limit()
   @lean_to(from)
+  @wait(ticks_to_lean)
   @obey(:drive(:press))
   for tick in 0..700 {
     if tick % (2 * half) == 0 { @obey(:lean_forward) }
@@ -150,7 +127,7 @@ fn rock(kind: Design, seed: u64, from: Lean, half: Int) -> Rocking {
     if now.record.rating == 0 { return }
     var sold = copy now
     sold.obey(:drive(:lift))
-    while sold.outcome is none { sold.tick() }
+    sold.wait_for_outcome()
     if sold.outcome is some(:rated(kg)) { earned = max(earned, kg) }
   })
 

@@ -3,7 +3,7 @@ import random
 import ./app { Progress }
 import ./chair { Chair }
 import ./design { Design }
-import ./player
+import ./player { Machine }
 import ./ram { Lean }
 
 const up = "\x1b[A"
@@ -971,7 +971,7 @@ test "the longest header fits" {
 // Starts shift 1, and brings the ram to rest at this load.
 fn Game.resting_at(kg: Int) -> Game {
   var game = Game(1)
-  player.rest_at(edit game.app, kg)
+  game.app.rest_at(kg)
   game
 }
 
@@ -1015,7 +1015,7 @@ test "a chair that has been creaking is hurried at full speed, right up to its l
   _ = game.time_until("Rating  70 kg")
   expect game.screen().contains("The joint at the front leg is softening.")
   kg = each(80, 84)
-  player.rest_at(edit game.app, kg)
+  game.app.rest_at(kg)
   game.play("f", 0)
   expect game.time_until("Rating  {kg} kg") <= 600ms
   game.play("\r", 40)
@@ -1032,7 +1032,7 @@ test "F does nothing before the ram is at rest in a count, or after, and isn't r
   var game = Game(1), waited = Game.resting_at(40)
   while game.app.shift.trial.readings.size < waited.app.shift.trial.readings.size {
     game.expect_f_to_do_nothing()
-    game.app.obey(player.order_to_reach(game.app, 40))
+    game.app.steer_to(40)
     game.play("", 1)
   }
 
@@ -1073,7 +1073,7 @@ test "a pause ends a hurry, and F is offered again" {
 test "an order ends a hurry, and does its usual job" {
   var game = Game.resting_at(20)
   if each(false, true) { game.skip("", 60) }
-  player.rest_at(edit game.app, 40)
+  game.app.rest_at(40)
   var waited = Game.of(game.app)
   game.play("f", 4)
   waited.play("", 20)
@@ -1086,7 +1086,7 @@ test "an order ends a hurry, and does its usual job" {
 test "a hurry ends when the time runs out, and the ram lifts at its usual speed" {
   var game = Game(1)
   game.skip("", 580 - Game.resting_at(40).app.shift.trial.readings.size)
-  player.rest_at(edit game.app, 40)
+  game.app.rest_at(40)
   expect game.app.shift.trial.ticks_left() == 20
   var waited = Game.of(game.app)
   game.play("f", 0)
@@ -1111,7 +1111,7 @@ test "holding F down, or pressing a key with no job, changes neither this count 
   expect game.time_until("Rating  40 kg") == once.time_until("Rating  40 kg")
   game.skip("\r", 40)
   game.move_on()
-  player.rest_at(edit game.app, 40)
+  game.app.rest_at(40)
   expect game.screen().contains("Chair 2 of 8") and game.ticks_in_a_second() == 20
 }
 
