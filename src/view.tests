@@ -1,59 +1,10 @@
-// A Session runs the view with no terminal.
 import random
 import ./app { Progress }
 import ./chair { Chair }
 import ./design { Design }
+import ./game { Game, Plan, ctrl_z, down, left, question, right, true_limit, true_weakness, up }
 import ./player { Machine }
 import ./ram { Lean }
-
-const up = "\x1b[A"
-const down = "\x1b[B"
-const right = "\x1b[C"
-const left = "\x1b[D"
-const ctrl_z = "\x1a"
-
-type Game { app: App, session: ui.Session, size: (Int, Int) }
-
-fn Game.of(take app: App, size: (Int, Int) = (80, 24)) -> Game {
-  Game { app, session: ui.Session.new(size), size }
-}
-
-// Starts a game, and waits for the first chair to arrive.
-fn Game.new(seed: u64) -> Game {
-  var game = Game.of(App(seed))
-  game.play("\r", shift.belt_ticks)
-  game
-}
-
-// Returns the screen without the rows of text, which can have a ! of their own.
-fn Game.picture(edit self) -> Text { @screen().lines()[1..19].join("\n") }
-
-fn Game.screen(edit self) -> Text {
-  @session
-    .render((edit provider) => with ui.View = edit provider {
-      update(edit @app, @size)
-      draw(@app, @size, is_file_lost: false)
-    })
-    .text()
-}
-
-// Types the keys, and then lets some beats pass.
-fn Game.play(edit self, keys: Str, beats: Int) {
-  @session.send_keys(keys)
-  _ = @screen()
-
-  // Nothing resumes a Session after Ctrl-Z, so it would take no more keys.
-  if keys == ctrl_z { @session = ui.Session.new(@size) }
-  for _ in 0..beats {
-    @session.advance(beat_length)
-    _ = @screen()
-  }
-}
-
-fn Game.resize(edit self, size: (Int, Int)) {
-  @size = size
-  @session.resize(size)
-}
 
 test "the arrows and WASD drive the ram" {
   (press, back_off, back, forward) =
@@ -74,8 +25,6 @@ test "P pauses, and Q and then Y quit, in either case" {
   game.play(quit, 0)
   expect game.session.has_quit()
 }
-
-const question = "Quit, and give up this shift?"
 
 test "Q asks first, and Enter goes back to the chair without selling it" {
   var game = Game(1)
@@ -190,7 +139,8 @@ test "a chair that's stopped a tick later gives way, above its limit" {
 
 test "a chair that's stronger than the ram sells for $300, and its limit is 300+" {
   var game = Game(9)
-  game.skip("{keys_to_lean(3)}{up}", 300)
+  game.lean_to(3)
+  game.skip(up, 300)
   game.skip("\r", 60)
   expect game.screen().contains("Rated 300 kg, and sold for $300.")
   expect game.screen().contains("Its weakness was dry glue at the backrest.")
@@ -199,7 +149,8 @@ test "a chair that's stronger than the ram sells for $300, and its limit is 300+
 
 test "once a chair is being sold, the gauges no longer offer to press on or to stop" {
   var game = Game(9)
-  game.skip("{keys_to_lean(3)}{up}", 100)
+  game.lean_to(3)
+  game.skip(up, 100)
   game.skip(" ", 80)
   game.play("\r", 5)
   rows = game.screen().lines()
@@ -288,25 +239,6 @@ test "the weak joint is revealed when a chair is sold or wrecked, and not before
   expect game.screen().contains("Chair 2 of 8") and not game.screen().contains("weak")
 }
 
-fn keys_to_lean(notches: Int) -> Text {
-  right.repeat(max(notches, 0)) + left.repeat(max(-notches, 0))
-}
-
-// Lets beats pass without drawing them, to save time.
-fn Game.skip(edit self, keys: Str, beats: Int) {
-  @play(keys, 0)
-  for _ in 0..beats { @app.play_beat() }
-}
-
-// These two say what the screen should, without the help of the code that draws it.
-fn true_weakness(chair: Chair) -> Text {
-  "{chair.flaw.title} at the {chair.frame.junctions[chair.weak_joint].name}"
-}
-
-fn true_limit(kg: Int) -> Text {
-  if kg < 300 { "{kg}" } else { "300+" }
-}
-
 test "the creak names the softest joint, and only while one is soft" (
   seed: u64,
   first: Lean,
@@ -314,8 +246,9 @@ test "the creak names the softest joint, and only while one is soft" (
   turn: u8,
 ) {
   var game = Game(seed)
-  game.skip("{keys_to_lean(first)}{up}", Int(turn) % 128)
-  game.play(keys_to_lean(second - first), 0)
+  game.lean_to(first)
+  game.skip(up, Int(turn) % 128)
+  game.lean_to(second)
   while game.app.shift.stage is :testing {
     advice = game.screen().lines()[22].trim()
     trial = game.app.shift.trial
@@ -339,8 +272,10 @@ test "the verdict names the weak joint, the one that broke, and the limit at eac
   turn: u8,
 ) {
   var game = Game(seed)
-  game.skip("{keys_to_lean(first)}{up}", turn)
-  game.skip(keys_to_lean(second - first), 700)
+  game.lean_to(first)
+  game.skip(up, turn)
+  game.lean_to(second)
+  game.wait(700)
   rows = game.screen().lines().map(row => row.words().list().join(" "))
   (trial, lean) = (game.app.shift.trial, game.app.shift.trial.ram.lean)
   lean_names = ["back 3", "back 2", "back 1", "upright", "forward 1", "forward 2", "forward 3"]
@@ -443,15 +378,6 @@ test "the game begins with its instructions, and nothing moves during a pause" {
   expect game.app.shift.trial.ram.load > before.trial.ram.load
 }
 
-// Sells every chair that's left at 32 kg.
-fn Game.finish_shift(edit self) {
-  while @app.shift.stage is not :over {
-    for (keys, ticks) in [(up, 20), (" ", 80), ("\r", 40), ("\r", 2 * shift.belt_ticks)] {
-      @skip(keys, ticks)
-    }
-  }
-}
-
 test "the instructions name the shift, at the opening and during a pause" {
   seed = each(1, u64.max_value())
   var game = Game.of(App(seed))
@@ -476,24 +402,6 @@ test "a shift ends with a report, and N starts the next" {
   game.finish_shift()
   expect game.screen().contains("End of shift 8") and game.screen().contains("Your best is $256.")
 }
-
-// How to play a chair, and what the verdict, the header and the report should then say of it.
-table Plan | stamp: Str | mark: Str | sale: Str {
-  sell     | "SOLD"     | "$"       | "$32"
-  wreck    | "WRECKED"  | "x"       | "wrecked"
-  ignore   | "UNSOLD"   | "-"       | "unsold"
-}
-
-// Plays one chair to this plan, as far as its verdict.
-fn Game.follow(edit self, plan: Plan) {
-  match plan {
-    :sell => for (keys, ticks) in [(up, 20), (" ", 80), ("\r", 40)] { @skip(keys, ticks) }
-    :wreck => @skip("{keys_to_lean(-3)}{up}", 700)
-    :ignore => @skip("", 700)
-  }
-}
-
-fn Game.move_on(edit self) { @skip("\r", 2 * shift.belt_ticks) }
 
 test "a held Enter doesn't skip the report, and N does nothing during a trial" {
   var game = Game(1)
@@ -814,16 +722,7 @@ test "an abandoned chair's verdict has its weakness and limits, and the header m
   ]
 }
 
-fn Game.career(seed: u64) -> Game { Game.of(App.resume(Progress { seed })) }
-
 fn Game.come_back(edit self) { self = Game.of(player.come_back(@app)) }
-
-// Returns the rows of the screen, without the page's border.
-fn Game.rows(edit self) -> List<Text> {
-  screen = @screen()
-  expect not screen.contains("…")
-  screen.lines().map(row => "{row.replace("│", "").trim()}")
-}
 
 // Plays the shift for these takings, and returns what the report says of the career.
 fn Game.settle(edit self, takings: Int) -> List<Text> {
