@@ -98,16 +98,15 @@ pub table Plan | stamp: Str | mark: Str | sale: Str {
   ignore       | "UNSOLD"   | "-"       | "unsold"
 }
 
-// Plays one chair to this plan, as far as its verdict.
+// Plays one chair to this plan, and waits until its verdict can be dismissed.
 pub fn Game.follow(edit self, plan: Plan) {
   match plan {
-    :sell => for (keys, ticks) in [(up, 20), (" ", 80), ("\r", 40)] { @skip(keys, ticks) }
-    :wreck => {
-      @lean_to(-3)
-      @skip(up, 700)
-    }
-    :ignore => @skip("", 700)
+    :sell => @sell_cheaply()
+    :wreck => @wreck()
+    :ignore => @wait_for_outcome()
   }
+
+  @wait(20)
 }
 
 pub fn Game.move_on(edit self) { @skip("\r", 2 * shift.belt_ticks) }
@@ -115,9 +114,8 @@ pub fn Game.move_on(edit self) { @skip("\r", 2 * shift.belt_ticks) }
 // Sells every chair that's left at 32 kg.
 pub fn Game.finish_shift(edit self) {
   while @app.shift.stage is not :over {
-    for (keys, ticks) in [(up, 20), (" ", 80), ("\r", 40), ("\r", 2 * shift.belt_ticks)] {
-      @skip(keys, ticks)
-    }
+    @follow(:sell)
+    @move_on()
   }
 }
 

@@ -6,21 +6,13 @@ import ./ram { Drive, Lean }
 import ./shift { Shift }
 import ./trial { Command, Reading }
 
-// Leans, and then presses until the chair breaks or the ram lifts.
-fn pressed_to_the_end(kind: Design, seed: u64, lean: Lean) -> Trial {
-  var trial = trial_from(kind, seed)
-  trial.lean_to(lean)
-  trial.obey(:drive(:press))
-  trial.wait_for_outcome()
-  trial
-}
-
 test "at 80 by 24, the trace is a row above the dotted line before any break" (
   kind: Design,
   seed: u64,
   lean: Lean,
 ) {
-  trial = pressed_to_the_end(kind, seed, lean)
+  var trial = trial_from(kind, seed)
+  trial.press_to_the_end(lean)
   plot = Plot(trial, 30, 15)
   for at, reading in trial.readings {
     firm = plot.project(reading.load, trial.chair.firm_give(reading.lean, reading.load))
@@ -31,8 +23,9 @@ test "at 80 by 24, the trace is a row above the dotted line before any break" (
 }
 
 test "the graph has its axes, and says how far the give is over the line" {
-  var screen = tui.Frame.new((34, 18))
-  draw(edit screen, pressed_to_the_end(:kitchen, 1, 0))
+  var trial = trial_from(:kitchen, 1), screen = tui.Frame.new((34, 18))
+  trial.press_to_the_end(0)
+  draw(edit screen, trial)
   expect screen.text().contains("% over") and screen.text().contains(" kg")
 }
 

@@ -83,6 +83,27 @@ pub fn Machine.rest_at(edit self, kg: Int) {
   while not @has_outcome() and @present_trial().ram.speed != 0 { @step() }
 }
 
+// Leans, and then presses until the chair breaks or the time runs out.
+pub fn Machine.press_to_the_end(edit self, lean: Lean) {
+  @lean_to(lean)
+  @order(:drive(:press))
+  @wait_for_outcome()
+}
+
+// Leaning back, the full ram is too much for any chair.
+pub fn Machine.wreck(edit self) { @press_to_the_end(-3) }
+
+// Takes the ram to 32 kg, which any chair holds, and sells.
+pub fn Machine.sell_cheaply(edit self) {
+  @wait_for_chair()
+  @order(:drive(:press))
+  @wait(20)
+  @order(:drive(:hold))
+  @wait(80)
+  @order(:drive(:lift))
+  @wait_for_outcome()
+}
+
 // Leans the way that suits the next chair best, and has it rated at just this load.
 pub fn earn_rating(edit app: App, kg: Int) {
   lean = app.shift.trial.chair.best_lean()

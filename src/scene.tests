@@ -19,7 +19,7 @@ fn Camera.photograph(self, shift: Shift) -> Picture {
 
 // Returns the shift in each tick of its first trial. The ram presses all the while, and changes
 // its lean after `turn` ticks, so that sound joints soften and break too.
-fn pressed_to_the_end(seed: u64, first: Lean, second: Lean, turn: Int) -> List<Shift> {
+fn history_of_pressing(seed: u64, first: Lean, second: Lean, turn: Int) -> List<Shift> {
   var shift = Shift(seed), history = List<Shift>()
   shift.lean_to(first)
   shift.wait(belt_ticks)
@@ -76,16 +76,16 @@ test "the soft joints are marked, and no others" (
   turn: u8,
   camera: Camera,
 ) {
-  check_marks(pressed_to_the_end(seed, first, second, turn), camera)
+  check_marks(history_of_pressing(seed, first, second, turn), camera)
 }
 
 test "a soft joint that bends out of the picture is marked at its edge" {
   // The last three of these chairs break at that joint.
   history = each(
-    pressed_to_the_end(18, 3, 0, 80),
-    pressed_to_the_end(130, 3, 3, 0),
-    pressed_to_the_end(305, -3, 3, 100),
-    pressed_to_the_end(9, 3, -3, 190),
+    history_of_pressing(18, 3, 0, 80),
+    history_of_pressing(130, 3, 3, 0),
+    history_of_pressing(305, -3, 3, 100),
+    history_of_pressing(9, 3, -3, 190),
   )
 
   check_marks(history, each(Camera.all))
@@ -98,7 +98,7 @@ test "the X is at the weak joint, whichever joint broke" (
   turn: u8,
   camera: Camera,
 ) {
-  var history = pressed_to_the_end(seed, first, second, turn)
+  var history = history_of_pressing(seed, first, second, turn)
   var shift = history.pop() else panic("time passed")
   chair = copy shift.trial.chair
   for _ in 0..3 {
@@ -134,7 +134,7 @@ test "the chair is drawn in the shape that its load and its soft joints give it"
   turn: u8,
   camera: Camera,
 ) {
-  history = pressed_to_the_end(seed, first, second, turn)
+  history = history_of_pressing(seed, first, second, turn)
   for tick in [0, history.size / 2, history.size - 2] {
     (trial, picture) = (history[tick].trial, camera.photograph(history[tick]))
     (built, shape) = (trial.chair.frame, present_shape(trial))
@@ -159,7 +159,7 @@ fn center_of(shift: Shift, style: Style) -> Point {
 }
 
 test "the sitter's lap rests on the bent seat" (seed: u64, lean: Lean) {
-  history = pressed_to_the_end(seed, lean, lean, 0)
+  history = history_of_pressing(seed, lean, lean, 0)
   for shift in [history[0], history[history.size / 2]] {
     picture = Camera.large.photograph(shift)
     seat =
@@ -196,7 +196,7 @@ test "the belt brings a chair in from the left, and takes it out to the right" (
 }
 
 test "a wreck falls in a heap, and the sitter is hoisted clear" (seed: u64) {
-  var history = pressed_to_the_end(seed, -3, -3, 0)
+  var history = history_of_pressing(seed, -3, -3, 0)
   var shift = history.pop() else panic("time passed")
   shift.wait(collapse_ticks)
   picture = Camera.large.photograph(shift)

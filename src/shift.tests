@@ -1,23 +1,5 @@
 import ./player { Machine }
 
-// Takes the ram to 32 kg, which any chair holds, and sells.
-fn Shift.sell_cheaply(edit self) {
-  @wait_for_chair()
-  @obey(:drive(:press))
-  @wait(20)
-  @obey(:drive(:hold))
-  @wait(80)
-  @obey(:drive(:lift))
-  @wait_for_outcome()
-}
-
-// Leaning back, the full ram is too much for any chair.
-fn Shift.wreck(edit self) {
-  for _ in 0..3 { @obey(:lean_back) }
-  @obey(:drive(:press))
-  @wait_for_outcome()
-}
-
 test "a shift is eight chairs, and only those that are sold earn anything" (seed: u64) {
   var shift = Shift(seed)
   for at in 0..8 {

@@ -212,7 +212,7 @@ test "the screen offers only what the ram will do" (
 test "a wreck is crossed off, and Enter is offered only once it works" {
   var game = Game(1)
   game.play(up, 0)
-  while game.app.shift.stage is :testing { game.app.play_beat() }
+  game.wait_for_outcome()
   game.play("", 19)
   expect game.screen().contains("x h h h h h h h   Takings $0")
   expect not game.screen().contains("Enter move on")
@@ -722,8 +722,6 @@ test "an abandoned chair's verdict has its weakness and limits, and the header m
   ]
 }
 
-fn Game.come_back(edit self) { self = Game.of(player.come_back(@app)) }
-
 // Plays the shift for these takings, and returns what the report says of the career.
 fn Game.settle(edit self, takings: Int) -> List<Text> {
   if @app.mode is :opening { @play("\r", 0) }
@@ -759,12 +757,12 @@ test "the pages follow a perfect week, and the Monday after it" {
     "You've finished the week, with a score of $1226.",
     "N starts Monday, shift 6  Q quit",
   ]
-  game.come_back()
+  game = Game.of(player.come_back(game.app))
   expect game.rows().has("Friday   Quota $1250   Till $1226   Best week $1226")
   game.play("\r", 0)
   expect game.rows().has("Your best is $1558.")
   game.play("n", 0)
-  game.come_back()
+  game = Game.of(player.come_back(game.app))
   expect game.rows().has("Monday   Quota $550   Till $0   Best week $1226")
   expect game.screen().contains("shift 6 ")
 }
@@ -825,7 +823,7 @@ test "an abandoned eighth chair gets its verdict, and then the report settles th
   }
 
   player.earn_rating(edit game.app, 50)
-  game.come_back()
+  game = Game.of(player.come_back(game.app))
   expect game.rows().has("Monday   Quota $550   Till $0   No best week yet")
   game.play("\r\r", 20)
   expect game.rows()[0].ends_with("$ $ $ $ $ $ $ -   Takings $560 of $550 quota")

@@ -53,20 +53,20 @@ fn Player.expect_refusal(self, reason: Str) {
   expect complaint.lines().size == 1 and complaint.contains(reason)
 }
 
-fn start_career() -> Player {
+fn first_visit() -> Player {
   var player = Player("--career career --seed 1")
   player.press("", "Monday   Quota $550   Till $0")
   player
 }
 
-fn come_back() -> Player {
+fn next_visit() -> Player {
   var player = Player("--career career")
   player.press("", "hidden weak joint")
   player
 }
 
 fn sell_first_chair() -> Player {
-  var player = start_career()
+  var player = first_visit()
   player.press("\rw", "can stop at 84")
   player.press(" ", "Rating  84 kg")
   player.press("\r", "SOLD")
@@ -89,7 +89,7 @@ test "a sale is kept from the moment that it's shown, and an unloaded chair arri
   scenarios.run(main.main, autostart: false, () => {
     sell_first_chair().leave(each("kill", "power"))
     for _ in 0..2 {
-      var player = come_back()
+      var player = next_visit()
       player.press("\r", "Chair 2 of 8  Zigzag chair")
       expect player.screen().contains("Takings $84 ") and player.screen().contains("30 s")
       player.press("d", "25 s")
@@ -102,7 +102,7 @@ test "a sale is kept from the moment that it's shown, and an unloaded chair arri
 
 test "a hurried chair's sale is kept, and one that's left in a hurry is abandoned" {
   scenarios.run(main.main, autostart: false, () => {
-    var player = start_career()
+    var player = first_visit()
     expect player.screen().contains("hurry the count")
     player.press("\rw", "can stop at 40")
     player.press(" ", "F hurries")
@@ -114,7 +114,7 @@ test "a hurried chair's sale is kept, and one that's left in a hurry is abandone
     }
 
     player.leave("qy")
-    player = come_back()
+    player = next_visit()
     player.press("\r", if is_sold { "Takings $40 of $550 quota" } else { "ABANDONED" })
   })
 }
@@ -122,7 +122,7 @@ test "a hurried chair's sale is kept, and one that's left in a hurry is abandone
 test "a loaded chair is abandoned, however the player leaves it" {
   scenarios.run(main.main, autostart: false, () => {
     sell_first_chair().leave("kill")
-    var player = come_back()
+    var player = next_visit()
     player.press("\rw", "can stop at 51")
     player.press(" ", "Rating  50 kg")
     if each(false, true) { player.press("s", "Load     0 kg") }
@@ -131,8 +131,8 @@ test "a loaded chair is abandoned, however the player leaves it" {
     player.leave(way)
 
     // Its verdict waits for a visit that gets past the instructions.
-    come_back().leave("q")
-    player = come_back()
+    next_visit().leave("q")
+    player = next_visit()
     player.press("\r", "ABANDONED")
     screen = player.screen().words().list().join(" ")
     expect screen.contains("Zigzag chair $ - h h h h h h Takings $84 ")
@@ -148,16 +148,16 @@ test "a report is settled once, and the day that N starts is saved" {
     bookmark = Bookmark { outcomes: List.filled_by(8, at => :rated(if at == 0 { 75 } else { 90 })) }
     main_host().run_function(() => career_file.create("career", Progress { seed: 1, bookmark }))
     for _ in 0..3 {
-      var player = come_back()
+      var player = next_visit()
       player.press("\r", "End of shift 1 ")
       expect player.screen().contains("Till $77 ")
       player.leave("q")
     }
 
-    var player = come_back()
+    var player = next_visit()
     player.press("\rn", "of $750 quota")
     player.leave("kill")
-    player = come_back()
+    player = next_visit()
     expect player.screen().contains("Tuesday   Quota $750   Till $77 ")
   })
 }
@@ -166,7 +166,7 @@ fn all_files() -> Map<Text, List<u8>> { main_host().edit_disk((edit disk) => cop
 
 test "a file that can't be played is refused in one line, and no file changes" {
   scenarios.run(main.main, autostart: false, () => {
-    start_career().leave("q")
+    first_visit().leave("q")
     good = scenarios.read_file_bytes("career") else panic("nothing was saved")
     scenarios.write_file("empty", "")
     scenarios.write_file("hello", "hello")
@@ -200,14 +200,14 @@ test "a second game is refused while the first plays on, until that's killed" {
     first.press("\r", "Chair 2 of 8")
     first.press("w", "WRECKED")
     first.leave("kill")
-    var next = come_back()
+    var next = next_visit()
     next.press("\r", "$ x h h h h h h")
   })
 }
 
 test "of games that start on one file at the same time, just one plays" {
   scenarios.run(main.main, autostart: false, () => {
-    if each(false, true) { start_career().leave("q") }
+    if each(false, true) { first_visit().leave("q") }
     players = simulate(only: [], () => {
       started = List.filled_by(3, _ => start_command("--career career", has_terminal: true))
       scenarios.wait(1m)
@@ -221,7 +221,7 @@ test "of games that start on one file at the same time, just one plays" {
 
 test "a save that fails ends the game before its outcome is shown" {
   scenarios.run(main.main, autostart: false, () => {
-    var player = start_career()
+    var player = first_visit()
     player.press("\rw", "Creak!")
     before = all_files()
     main_host().edit_disk((edit disk) => disk.failing_changes = [each(0, 1)])
@@ -230,14 +230,14 @@ test "a save that fails ends the game before its outcome is shown" {
     output = player.process.terminal_output()
     expect not output.contains("WRECKED") and output.contains("\x1b[?1049l")
     expect all_files() == before
-    player = come_back()
+    player = next_visit()
     player.press("\r", "ABANDONED")
   })
 }
 
 test "whatever fails, the file opens, and what was shown stands" {
   scenarios.run(main.main, autostart: false, () => {
-    if each(false, true) { start_career().leave("q") }
+    if each(false, true) { first_visit().leave("q") }
     is_new = scenarios.read_file_bytes("career") is none
     shown = simulate(() => {
       seed = if is_new { " --seed 1" } else { "" }
@@ -249,7 +249,7 @@ test "whatever fails, the file opens, and what was shown stands" {
       process.terminal_output()
     })
 
-    var player = come_back()
+    var player = next_visit()
     player.press("\r", "Takings")
     header = player.screen().lines()[0]
     if shown.contains("WRECKED") { expect header.contains(" x h h h h h h h ") }
@@ -260,7 +260,7 @@ test "whatever fails, the file opens, and what was shown stands" {
 // Most of the faults in the test above come at a frame, so this one is just long enough for a save.
 test "whatever fails during a save, the file opens, and what was shown stands" {
   scenarios.run(main.main, autostart: false, () => {
-    var player = start_career()
+    var player = first_visit()
     is_wreck = each(false, true)
     player.press("\r", "29 s")
     if is_wreck { player.press("w", "Load   100 kg") }
@@ -271,7 +271,7 @@ test "whatever fails during a save, the file opens, and what was shown stands" {
       player.process.terminal_output()
     })
 
-    player = come_back()
+    player = next_visit()
     player.press("\r", "Takings")
     header = player.screen().lines()[0]
     if shown.contains("WRECKED") { expect header.contains(" x h h h h h h h ") }
@@ -310,7 +310,7 @@ test "what's copied over an open career is left as it is, and the next save ends
     expect contents_of("career") == copied
     if not is_career { return }
 
-    player = come_back()
+    player = next_visit()
     expect player.screen().contains("shift 1 ")
     player.press("\r", "Takings $40 ")
   })
@@ -324,7 +324,7 @@ test "a career that's copied out and back plays on" {
     player.press("w", "can stop at")
     player.leave("qy")
     expect player.process.exit_code() == 0
-    player = come_back()
+    player = next_visit()
     player.press("\r", "ABANDONED")
   })
 }
@@ -368,7 +368,7 @@ test "whatever is done to the file, a save replaces only what this game last sav
   is_loaded: Bool,
 ) {
   scenarios.run(main.main, autostart: false, () => {
-    var player = start_career()
+    var player = first_visit()
     first_save = contents_of("career")
     player.press("\r", "Chair 1 of 8")
     if is_loaded { player.press("w", "can stop at") }
@@ -396,7 +396,7 @@ fn rename(from: Str, to: Str) {
 
 test "Q says that the file is gone, and Y then ends the game with one line, and writes nothing" {
   scenarios.run(main.main, autostart: false, () => {
-    var player = start_career()
+    var player = first_visit()
     player.press("\r", "29 s")
     rename("career", "moved")
     before = all_files()
@@ -412,7 +412,7 @@ test "Q says that the file is gone, and Y then ends the game with one line, and 
 
 test "the player can play on from that question, and put the file back" {
   scenarios.run(main.main, autostart: false, () => {
-    var player = start_career()
+    var player = first_visit()
     player.press("\r", "29 s")
     rename("career", "moved")
     player.press("q", file_is_lost)
@@ -421,7 +421,7 @@ test "the player can play on from that question, and put the file back" {
     player.press("q", "Nothing will be lost")
     player.leave("y")
     expect player.process.exit_code() == 0
-    player = come_back()
+    player = next_visit()
     player.press("\r", "Chair 1 of 8")
     expect player.screen().contains(" h h h h h h h h ")
   })
@@ -434,7 +434,7 @@ fn go_to(place: Place) -> Player {
   outcomes = List.filled(if place is :report { 8 } else { 0 }, Outcome.rated(90))
   progress = Progress { seed: 1, bookmark: Bookmark { outcomes } }
   main_host().run_function(() => career_file.create("career", progress))
-  var player = come_back()
+  var player = next_visit()
   match place {
     :opening => {}
     :machine => player.press("\r", "Chair 1 of 8")
@@ -488,7 +488,7 @@ test "a career that an earlier version saved still opens, and is left as it was"
     saved.put_be32(0x1ee07964)
     scenarios.write_file("career", saved)
 
-    var player = come_back()
+    var player = next_visit()
     expect player.screen().contains("shift 1 ")
     expect player.screen().contains("Monday   Quota $550   Till $0 ")
     expect contents_of("career") == saved
@@ -500,7 +500,7 @@ test "a career that an earlier version saved still opens, and is left as it was"
 
 test "putting the file back between Q and Y is in time" {
   scenarios.run(main.main, autostart: false, () => {
-    var player = start_career()
+    var player = first_visit()
     player.press("\r", "29 s")
     rename("career", "moved")
     player.press("q", file_is_lost)
@@ -512,7 +512,7 @@ test "putting the file back between Q and Y is in time" {
 
 test "a new file at the career's name counts as changed, even with the same bytes" {
   scenarios.run(main.main, autostart: false, () => {
-    var player = start_career()
+    var player = first_visit()
     player.press("\r", "29 s")
     copy_over("twin", contents_of("career"))
     rename("twin", "career")
