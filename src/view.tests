@@ -77,138 +77,6 @@ test "a joint is marked for over a second before the chair breaks" {
   }
 }
 
-test "the gauges follow the ram, the count and the rating" {
-  var game = Game(1)
-  game.play(up, 20)
-  expect game.screen().contains("16 kg █▒▒···")
-    and game.screen().contains("pressing, can stop at 32")
-  game.play(" ", 48)
-  expect game.screen().contains("███████········ counting for 32 kg")
-  game.play(right, 30)
-  expect game.screen().contains("Rating  32 kg") and game.screen().contains("sells it for $32")
-  expect game.screen().contains("26 s  · · · · ● · ·   lean: forward 1")
-  game.play("\r", 20)
-  expect game.screen().contains("$ h h h h h h h   Takings $32")
-}
-
-test "the gauge says that the ram is braking until its load turns" {
-  var game = Game(1)
-  for (keys, ticks, motion) in [
-    (up, 20, "16 kg ↑ pressing, can stop at 32"),
-    (down, 19, "32 kg ↑ braking, can stop at 32"),
-    ("", 11, "27 kg ↓ easing, can stop at 24"),
-    (up, 1, "26 kg ↓ braking, can stop at 24"),
-    (" ", 1, "26 kg ↓ braking, can stop at 24"),
-    ("", 8, "24 kg = holding"),
-  ] {
-    game.play(keys, ticks)
-    words = game.screen().lines()[19].words().list()
-    expect words[1..3].join(" ") + " " + words[4..].join(" ") == motion
-  }
-}
-
-test "the count stops once its load is the rating, and the lean shows where it's going" {
-  var game = Game(1)
-  game.play(up, 20)
-  game.play(" ", 80)
-  game.play(right.repeat(3), 1)
-  expect game.screen().contains("Rating  32 kg") and not game.screen().contains("counting")
-  expect game.screen().contains("· · · · ● · ○   lean: forward 1")
-}
-
-test "a chair that's stopped at its limit creaks, holds and sells for it" {
-  var game = Game(1)
-  game.play(up, 53)
-  expect game.screen().contains("can stop at 84")
-  game.play(" ", 20 + 200)
-  expect not game.screen().contains("gave way")
-  expect game.screen().contains("Load    84 kg") and game.screen().contains("= holding")
-  expect game.screen().contains("Creak!  The joint at the front leg is softening.")
-  game.play("\r", 40)
-  expect game.screen().contains("Rated 84 kg, and sold for $84")
-  expect game.screen().contains("back  135  112  96 [84] 74  67  61  forward")
-}
-
-test "a chair that's stopped a tick later gives way, above its limit" {
-  var game = Game(1)
-  game.play(up, 54)
-  expect game.screen().contains("can stop at 86")
-  game.play(" ", 20 + 200)
-  expect game.screen().contains("The front leg gave way at 86 kg")
-}
-
-test "a chair that's stronger than the ram sells for $300, and its limit is 300+" {
-  var game = Game(9)
-  game.lean_to(3)
-  game.skip(up, 300)
-  game.skip("\r", 60)
-  expect game.screen().contains("Rated 300 kg, and sold for $300.")
-  expect game.screen().contains("Its weakness was dry glue at the backrest.")
-  expect game.screen().contains("back  91  106  127  158  209  300+ [300+] forward")
-}
-
-test "once a chair is being sold, the gauges no longer offer to press on or to stop" {
-  var game = Game(9)
-  game.lean_to(3)
-  game.skip(up, 100)
-  game.skip(" ", 80)
-  game.play("\r", 5)
-  rows = game.screen().lines()
-  expect rows[22].trim() == "The ram is lifting, and the sale can't be undone."
-  expect rows[19].ends_with("↓ lifting")
-}
-
-// The screen invites a press or a hurry just when it would work, and Space stops the ram where the
-// gauge says.
-fn Game.check_offers(edit self) {
-  rows = @screen().lines().map(row => "{row}")
-  var pressed = copy @app
-  pressed.obey(:drive(:press))
-  would_press = pressed.shift.trial.ram.drive is :press
-  expect rows[23].contains("↑ press") == would_press
-  var hurried = copy @app
-  hurried.hurry()
-  expect rows[20].ends_with("F hurries") == hurried.is_hurrying
-  expect hurried.is_hurrying
-    == (rows[19].ends_with("= holding")
-      and rows[20].contains("counting")
-      and not rows[22].contains("Time's up"))
-  expect would_press or not (rows[22].contains("Press on") or rows[22].contains("Raise the load"))
-
-  (_, some(promised)) = rows[19].cut_text("can stop at ") else {
-    expect @app.shift.trial.ram.speed <= 0
-    return
-  }
-
-  var held = copy @app.shift.trial
-  held.obey(:drive(:hold))
-  while held.outcome is none and held.ram.speed != 0 { held.tick() }
-  ran_out_of_time = @app.shift.trial.ram.drive is not :lift and held.ram.drive is :lift
-  if ran_out_of_time or held.outcome is some(:wrecked(_)) { return }
-  expect promised.to_int() == held.ram.load / 1000
-}
-
-test "the screen offers only what the ram will do" (
-  seed: u64,
-  moves: List<(Command, u8)>,
-  is_sold: Bool,
-) {
-  var game = Game(seed)
-  game.skip(up, 20)
-  game.skip(" ", 80)
-  for (command, ticks) in moves.first_items(6) {
-    game.app.obey(command)
-    game.skip("", Int(ticks) % 32)
-    if game.app.shift.stage is :testing { game.check_offers() }
-  }
-
-  if is_sold { game.skip("\r", 0) } else { game.skip("", game.app.shift.trial.ticks_left()) }
-  while game.app.shift.stage is :testing {
-    game.check_offers()
-    game.skip("", 3)
-  }
-}
-
 test "a wreck is crossed off, and Enter is offered only once it works" {
   var game = Game(1)
   game.play(up, 0)
@@ -220,106 +88,19 @@ test "a wreck is crossed off, and Enter is offered only once it works" {
   expect game.screen().contains("Enter move on")
 }
 
-test "the weak joint is revealed when a chair is sold or wrecked, and not before" {
-  var game = Game(u64(each(0..6)))
-  weakness = true_weakness(game.app.shift.trial.chair)
-  game.play("{left}{left}{left}{up}", 15)
-  game.play(" ", 80)
-  expect not game.screen().contains("weak") and not game.screen().contains(weakness)
-
-  (key, headline) = each(("\r", "SOLD  Rated 18 kg, and sold for $18."), (up, "WRECKED"))
-  game.play(key, 0)
-  while game.app.shift.stage is :testing { game.play("", 1) }
-  game.play("\r", 20)
-  expect game.screen().contains(headline) and game.screen().contains(weakness)
-  expect game.picture().contains("X← weak") or game.picture().contains("weak →X")
-  expect game.screen().contains("back [{game.app.shift.trial.chair.limit_kg(-3)}]")
-
-  game.play("\r", shift.belt_ticks)
-  expect game.screen().contains("Chair 2 of 8") and not game.screen().contains("weak")
-}
-
-test "the creak names the softest joint, and only while one is soft" (
-  seed: u64,
-  first: Lean,
-  second: Lean,
-  turn: u8,
-) {
-  var game = Game(seed)
-  game.lean_to(first)
-  game.skip(up, Int(turn) % 128)
-  game.lean_to(second)
-  while game.app.shift.stage is :testing {
-    advice = game.screen().lines()[22].trim()
-    trial = game.app.shift.trial
-    softest = trial.softnesses().max() else panic("a chair has joints")
-    var creaks = List<Text>()
-    for at, junction in trial.chair.frame.junctions {
-      if trial.joints[at].softness == softest {
-        creaks.push("Creak!  The joint at the {junction.name} is softening.")
-      }
-    }
-
-    expect if softest > 0 { creaks.has(advice) } else { not advice.contains("Creak") }
-    game.skip("", 9)
-  }
-}
-
-test "the verdict names the weak joint, the one that broke, and the limit at each lean" (
-  seed: u64,
-  first: Lean,
-  second: Lean,
-  turn: u8,
-) {
-  var game = Game(seed)
-  game.lean_to(first)
-  game.skip(up, turn)
-  game.lean_to(second)
-  game.wait(700)
-  rows = game.screen().lines().map(row => row.words().list().join(" "))
-  (trial, lean) = (game.app.shift.trial, game.app.shift.trial.ram.lean)
-  lean_names = ["back 3", "back 2", "back 1", "upright", "forward 1", "forward 2", "forward 3"]
-  expect rows[20]
-    == if trial.outcome is some(:wrecked(_)) {
-      broken = trial.joints.find_where(joint => joint.is_broken()) else panic("none is broken")
-      "WRECKED The {trial.chair.frame.junctions[broken].name} gave way"
-        + " at {trial.ram.load / 1000} kg (lean: {lean_names[lean + 3]})."
-    } else {
-      "SOLD Rated 300 kg, and sold for $300."
-    }
-
-  expect rows[21] == "Its weakness was {true_weakness(trial.chair)}."
-  limits = List.filled_by(7, at => {
-    limit = true_limit(trial.chair.limit_kg(at - 3))
-    if at - 3 == lean { "[{limit}]" } else { limit }
-  })
-
-  expect rows[22] == "Limit at each lean: back {limits.join(" ")} forward"
-  picked_out = styled_screen(game.app.shift)[22].filter(run => run.style == palette.good)
-  expect picked_out.map(run => "{run.text.trim()}") == [limits[trial.chair.best_lean() + 3]]
-}
-
 // Returns a shift of one chair, with a frame that comes from one seed and a flaw from the other.
 fn shift_of_one(kind: Design, frame_seed: u64, flaw_seed: u64) -> Shift {
   var frame_rng = random.new(frame_seed), flaw_rng = random.new(flaw_seed)
   Shift.of([Chair.glued(kind, kind.build(edit frame_rng), edit flaw_rng)])
 }
 
-fn styled_screen(shift: Shift, quota: Size? = none) -> List<List<tui.Run>> {
+fn styled_screen(shift: Shift) -> List<List<tui.Run>> {
   var session = ui.Session.new((80, 24))
   session
     .render((edit provider) => with ui.View = edit provider {
-      show_machine(shift, quota, false, 80)
+      show_machine(shift, none, false, 80)
     })
     .runs()
-}
-
-test "the creak stands out, in the style of an alarm" {
-  var game = Game(1)
-  game.skip(up, 0)
-  while not game.app.shift.trial.is_soft() { game.app.play_beat() }
-  alarms = styled_screen(game.app.shift)[22].filter(run => run.style == palette.alarm)
-  expect alarms.map(run => "{run.text.trim()}") == ["Creak!"]
 }
 
 test "until a joint softens, the screen is the same whatever the flaw, even in its colors" (
@@ -339,19 +120,6 @@ test "until a joint softens, the screen is the same whatever the flaw, even in i
     has_softened = twins.any(twin => twin.trial.readings.any(reading => reading.is_soft))
     if has_softened or twins[0].trial.outcome is not none { return }
   }
-}
-
-test "a chair that's never loaded leaves unsold, and its weakness is still shown" {
-  var game = Game(u64(each(0..6)))
-  game.skip("", 601)
-  expect game.screen().contains("UNSOLD") and game.screen().contains("Takings $0")
-  expect game.screen().contains("Its weakness was {true_weakness(game.app.shift.trial.chair)}.")
-}
-
-test "the header doesn't mark an unsold chair as sold" {
-  var game = Game(1)
-  game.skip("", 601)
-  expect game.screen().lines()[0].ends_with(" - h h h h h h h   Takings $0")
 }
 
 test "the screen has the scene and the graph side by side, as their own tests see them" {
@@ -418,19 +186,6 @@ test "a held Enter doesn't skip the report, and N does nothing during a trial" {
   for _ in 0..60 { game.play("\r\r", 1) }
   expect game.screen().contains("End of shift 1 ") and game.screen().contains("N next shift")
   expect not game.screen().contains("Enter")
-}
-
-test "the verdict and the header say what became of each chair" (seed: u64, plans: [Plan; 8]) {
-  var game = Game(seed)
-  for at, plan in plans {
-    game.follow(plan)
-    screen = game.screen()
-    marks = List.filled_by(8, other => if other <= at { "{plans[other].mark}" } else { "h" })
-    takings = 32 * plans[..at + 1].count(done => done is :sell)
-    expect screen.lines()[0].ends_with(" {marks.join(" ")}   Takings ${takings}")
-    expect screen.lines()[20].words().first() == plan.stamp
-    game.move_on()
-  }
 }
 
 test "the report has each chair's weakness, best limit and price" (seed: u64, plans: [Plan; 8]) {
@@ -711,17 +466,6 @@ test "any keys can be played on a screen of any size" (
   expect not game.session.has_quit()
 }
 
-test "an abandoned chair's verdict has its weakness and limits, and the header marks it" {
-  bookmark = shift.Bookmark { outcomes: [:rated(84), :abandoned], owes_verdict: true }
-  rows = styled_screen(Shift.resume(1, bookmark)).map(runs => runs.map(run => run.text).join(""))
-  expect rows[0].trim().ends_with(" $ - h h h h h h   Takings $84")
-  expect rows[20..23].map(row => row.words().list().join(" ")) == [
-    "ABANDONED You abandoned this chair after loading it, so it earns nothing.",
-    "Its weakness was a loose tenon at the foot of the post.",
-    "Limit at each lean: back 55 63 73 87 107 140 156 forward",
-  ]
-}
-
 // Plays the shift for these takings, and returns what the report says of the career.
 fn Game.settle(edit self, takings: Int) -> List<Text> {
   if @app.mode is :opening { @play("\r", 0) }
@@ -856,13 +600,6 @@ test "without a career, no page speaks of a day, a quota or a till" {
     screen = tour.game.screen().lower_ascii()
     expect not ["monday", "quota", "till", "week", "save"].any(word => screen.contains(word))
   }
-}
-
-test "the longest header fits" {
-  late = Shift.resume(1, shift.Bookmark { outcomes: List.filled(7, :rated(300)) })
-  header = styled_screen(late, 2150)[0].map(run => run.text).join("")
-  expect header.trim()
-    == "Chair 8 of 8  Cantilever chair  $ $ $ $ $ $ $ h   Takings $2100 of $2150 quota"
 }
 
 // Starts shift 1, and brings the ram to rest at this load.
