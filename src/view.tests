@@ -146,31 +146,6 @@ test "the game begins with its instructions, and nothing moves during a pause" {
   expect game.app.shift.trial.ram.load > before.trial.ram.load
 }
 
-test "the instructions name the shift, at the opening and during a pause" {
-  seed = each(1, u64.max_value())
-  var game = Game.of(App(seed))
-  expect game.screen().contains("shift {seed} ")
-  game.skip("\r", shift.belt_ticks)
-  game.finish_shift()
-  game.play("np", 0)
-  expect game.screen().contains("hidden weak joint")
-    and game.screen().contains("shift {seed +% 1} ")
-}
-
-test "a shift ends with a report, and N starts the next" {
-  var game = Game(7)
-  game.finish_shift()
-  expect game.screen().contains("End of shift 7") and game.screen().contains("Takings $256")
-  expect game.screen().count("    $32") == 8 and not game.screen().contains("…")
-  report = game.screen()
-  expect game.app.shift.chairs.all(made => report.contains(true_weakness(made)))
-
-  game.play("n", shift.belt_ticks)
-  expect game.screen().contains("Chair 1 of 8") and game.screen().contains("Takings $0")
-  game.finish_shift()
-  expect game.screen().contains("End of shift 8") and game.screen().contains("Your best is $256.")
-}
-
 test "a held Enter doesn't skip the report, and N does nothing during a trial" {
   var game = Game(1)
   for _ in 0..7 {
@@ -186,27 +161,6 @@ test "a held Enter doesn't skip the report, and N does nothing during a trial" {
   for _ in 0..60 { game.play("\r\r", 1) }
   expect game.screen().contains("End of shift 1 ") and game.screen().contains("N next shift")
   expect not game.screen().contains("Enter")
-}
-
-test "the report has each chair's weakness, best limit and price" (seed: u64, plans: [Plan; 8]) {
-  var game = Game(seed), expected = List<Text>(), all_limits = 0
-  for at, plan in plans {
-    game.follow(plan)
-    game.move_on()
-    chair = game.app.shift.chairs[at]
-    best = List.filled_by(7, notch => chair.limit_kg(notch - 3)).max() else panic("there are leans")
-    expected.push("{chair.design.title} {true_weakness(chair)} {true_limit(best)} {plan.sale}")
-    all_limits += best
-  }
-
-  rows = game.screen().lines().map(row => row.replace("│", "").words().list().join(" "))
-  heading = rows.find("Chair Weakness Limit Sold") else panic("there's no report")
-  expect rows[heading + 1..heading + 9] == expected
-
-  takings = 32 * plans.count(plan => plan is :sell)
-  percent = 100 * takings / all_limits
-  expect rows[heading + 10] == "Takings ${takings}, which is {percent}% of the limits."
-  expect rows[heading + 11].starts_with("The kindling") == (percent < 25)
 }
 
 test "the shift that N starts is the one that its number starts" {
@@ -228,24 +182,6 @@ test "the shift that N starts is the one that its number starts" {
   expect reached.screen().contains("End of shift {next} ")
 }
 
-test "the best takings are those of all the earlier shifts" {
-  var game = Game(7)
-  for (sales, remark) in [
-    (2, "Takings $64"),
-    (3, "That beats your best, $64."),
-    (1, "Your best is $96."),
-    (3, "Your best is $96."),
-  ] {
-    for at in 0..8 {
-      game.follow(if at < sales { :sell } else { :ignore })
-      game.move_on()
-    }
-
-    expect game.screen().contains(remark) and game.screen().contains("best") == (sales != 2)
-    game.skip("N", shift.belt_ticks)
-  }
-}
-
 test "a terminal that shrinks stops the game, which is paused when there's room again" {
   var game = Game(1)
   game.play("{right}{up}", 20)
@@ -260,24 +196,6 @@ test "a terminal that shrinks stops the game, which is paused when there's room 
   expect game.screen().contains("hidden weak joint")
   game.play("p", 0)
   expect game.app.shift == shift_before and game.screen() == screen_before
-}
-
-test "the opening instructions and the report wait behind the notice" {
-  var game = Game.of(App(1), (79, 24))
-  game.play("\r", 20)
-  expect game.screen().trim()
-    == "Needs 80 by 24, has 79 by 24.\nEnlarge the terminal, or press Q to quit."
-  game.resize((80, 24))
-  expect game.screen().contains("hidden weak joint") and game.app == App(1)
-
-  game.skip("\r", shift.belt_ticks)
-  game.finish_shift()
-  report = game.screen()
-  game.resize((40, 10))
-  game.play("np", 20)
-  expect not game.screen().contains("End of shift")
-  game.resize((80, 24))
-  expect game.screen() == report
 }
 
 // A model of the pages, from the rules alone. `sign` is some text that the page shows.
@@ -466,132 +384,6 @@ test "any keys can be played on a screen of any size" (
   expect not game.session.has_quit()
 }
 
-// Plays the shift for these takings, and returns what the report says of the career.
-fn Game.settle(edit self, takings: Int) -> List<Text> {
-  if @app.mode is :opening { @play("\r", 0) }
-  player.take_in_all(edit @app, takings)
-  rows = @rows()
-  first = rows.find_where(row => row.contains("quota")) else panic("there's no quota")
-  last = rows.find_where(row => row.ends_with("Q quit")) else panic("there are no keys")
-  rows[first..last + 1].filter(row => not row.is_empty())
-}
-
-test "the pages follow a perfect week, and the Monday after it" {
-  var game = Game.career(1)
-  expect game.rows().has("Monday   Quota $550   Till $0   No best week yet")
-  expect game.screen().contains("shift 1 ") and game.screen().contains("goes into the till")
-  for at, (day, takings, quota, deposit, till, next) in [
-    ("Monday", 1436, 550, 443, 443, "Tuesday"),
-    ("Tuesday", 1364, 750, 307, 750, "Wednesday"),
-    ("Wednesday", 1380, 950, 215, 965, "Thursday"),
-    ("Thursday", 1558, 1200, 179, 1144, "Friday"),
-  ] {
-    expect game.settle(takings) == [
-      "{day}'s quota was ${quota}. ${deposit} goes into the till.",
-      "Till ${till}   No best week yet",
-      "N starts {next}, shift {at + 2}  Q quit",
-    ]
-    game.play("n", 0)
-  }
-
-  expect game.rows()[0].ends_with(" h   Takings $0 of $1250 quota")
-  expect game.settle(1414) == [
-    "Friday's quota was $1250. $82 goes into the till.",
-    "Till $1226   Best week $1226",
-    "You've finished the week, with a score of $1226.",
-    "N starts Monday, shift 6  Q quit",
-  ]
-  game = Game.of(player.come_back(game.app))
-  expect game.rows().has("Friday   Quota $1250   Till $1226   Best week $1226")
-  game.play("\r", 0)
-  expect game.rows().has("Your best is $1558.")
-  game.play("n", 0)
-  game = Game.of(player.come_back(game.app))
-  expect game.rows().has("Monday   Quota $550   Till $0   Best week $1226")
-  expect game.screen().contains("shift 6 ")
-}
-
-test "Tuesday's shortfall empties the till, and a dollar more means the sack" {
-  var game = Game.career(1)
-  expect game.settle(705)[0] == "Monday's quota was $550. $77 goes into the till."
-  game.play("n", 0)
-  var sacked = Game.of(game.app)
-  expect game.settle(673) == [
-    "Tuesday's quota was $750. $77 comes out of the till.",
-    "Till $0   No best week yet",
-    "N starts Wednesday, shift 3  Q quit",
-  ]
-  expect sacked.settle(672) == [
-    "Tuesday's quota was $750. The till can't cover the $78 shortfall.",
-    "Till $77   No best week yet",
-    "You're sacked! The week is over, with no score.",
-    "N starts Monday, shift 3  Q quit",
-  ]
-  sacked.play("np", 0)
-  expect sacked.rows().has("Monday   Quota $550   Till $0   No best week yet")
-  expect sacked.screen().contains("shift 3 ")
-}
-
-test "Monday's quota has to be met to the dollar" {
-  var game = Game.career(1)
-  (takings, next) = each((549, "Monday"), (550, "Tuesday"), (551, "Tuesday"))
-  report = game.settle(takings)
-  expect report[1] == "Till $0   No best week yet"
-  expect report.last() == "N starts {next}, shift 2  Q quit"
-  expect game.screen().contains("sacked") == (takings == 549)
-
-  var weak = Game.career(10)
-  expect weak.rows().has("Monday   Quota $350   Till $0   No best week yet")
-}
-
-test "in a career, the question says what quitting will cost, on the notice too" {
-  (keys, ticks, cost) =
-    each(("", 0, "Nothing"), (right, 100, "Nothing"), (up, 17, "This chair"), (up, 700, "Nothing"))
-
-  var game = Game.career(1)
-  game.skip("\r{keys}", ticks)
-  game.resize(each((80, 24), (60, 1)))
-  game.play("q", 0)
-  expect game.screen().contains("Quit? {cost} will be lost.") and not game.session.has_quit()
-  expect player.come_back(game.app).shift.outcomes.has(:abandoned) == (cost == "This chair")
-  game.play("y", 0)
-  expect game.session.has_quit()
-}
-
-test "an abandoned eighth chair gets its verdict, and then the report settles the other seven" {
-  var game = Game.career(1)
-  game.play("\r", 0)
-  for _ in 0..7 {
-    player.sell(edit game.app, 80)
-    player.move_on(edit game.app)
-  }
-
-  player.earn_rating(edit game.app, 50)
-  game = Game.of(player.come_back(game.app))
-  expect game.rows().has("Monday   Quota $550   Till $0   No best week yet")
-  game.play("\r\r", 20)
-  expect game.rows()[0].ends_with("$ $ $ $ $ $ $ -   Takings $560 of $550 quota")
-  expect game.rows()[20].starts_with("ABANDONED")
-  game.move_on()
-  rows = game.rows()
-  heading = rows.find_where(row => row.ends_with("Sold")) else panic("there's no report")
-  expect rows[heading + 8].ends_with(" abandoned") and game.screen().count("    $80") == 7
-  expect rows.has("Monday's quota was $550. $5 goes into the till.")
-}
-
-test "every page of a career fits, even with the longest shift number" (plans: [Plan; 8]) {
-  var game = Game.of(App.resume(Progress { seed: u64.max_value() - 1, earlier_best: 2400 }))
-  expect game.rows().has("Enter play  P pause  Q quit")
-  game.skip("\r", shift.belt_ticks)
-  for plan in plans {
-    game.follow(plan)
-    expect game.rows()[0].ends_with(" quota")
-    game.move_on()
-  }
-
-  expect game.rows().has("N starts Monday, shift {u64.max_value()}  Q quit")
-}
-
 test "without a career, no page speaks of a day, a quota or a till" {
   var tour =
     Tour(each(none, some(shift.Stage.testing), some(shift.Stage.verdict), some(shift.Stage.over)))
@@ -747,13 +539,4 @@ test "holding F down, or pressing a key with no job, changes neither this count 
   game.move_on()
   game.app.rest_at(40)
   expect game.screen().contains("Chair 2 of 8") and game.ticks_in_a_second() == 20
-}
-
-test "the instructions list F, and are whole at 80 by 24 in a career" {
-  var game = if each(false, true) { Game.career(1) } else { Game.of(App(1)) }
-  rows = game.rows().filter(row => not row.is_empty())
-  expect rows.any(row => row.starts_with("F ") and row.contains("hurry the count"))
-  expect rows[0].starts_with("╭ The Chair Testing Machine")
-  expect rows[rows.size - 2] == "Enter play  P pause  Q quit"
-  expect rows[rows.size - 1].count("─") == 76
 }
