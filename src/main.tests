@@ -3,8 +3,8 @@ import sockets { FakeSignals }
 import system { FakeDisk, FakeEnv, FakeLog, FakeStdin, FakeStdout }
 import tasks
 import unix { FakeTerminal }
-import extra/tui
 import ./design
+import ./watcher { Display, glance }
 
 with Env = FakeEnv.new(),
   Fs, Disk, FileInfo, FileControl = FakeDisk.new(),
@@ -56,13 +56,9 @@ fn Film.new(seed: Str, length: Duration) -> Film {
 
 fn watch_terminal(length: Duration) -> Film {
   start = Clock.monotonic()
-  var film = Film {}, pane = tui.Pane.new(80, 24, 0), bytes_seen = 0
-  while Clock.monotonic() - start < length and tasks.sleep(10ms) is :woke {
-    output = Stdout.out
-    if output.size == bytes_seen { continue }
-    _ = pane.push(output[bytes_seen..])
-    bytes_seen = output.size
-    film.screens.push((Clock.monotonic() - start, pane.frame(0).text()))
+  var film = Film {}, display = Display()
+  while Clock.monotonic() - start < length and tasks.sleep(glance) is :woke {
+    if display.catch_up(Stdout.out) { film.screens.push((Clock.monotonic() - start, display.text)) }
   }
 
   film

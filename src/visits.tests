@@ -2,75 +2,71 @@
 import codec
 import io
 import tasks
-import extra/tui
 import server/scenarios { HostProcess, becomes_true, main_host, start_command }
 import ./app { Progress }
 import ./career_file
 import ./main
 import ./shift { Bookmark }
 import ./trial { Outcome }
+import ./watcher { Display, Watcher }
 
 with scenarios
 
-type Player { process: HostProcess, pane: tui.Pane = tui.Pane.new(80, 24, 0), bytes_seen: Size = 0 }
+// One run of the game.
+type Visit { process: HostProcess, display: Display = Display() }
 
-fn Player.new(arguments: Str) -> Player {
-  Player { process: start_command(arguments, has_terminal: true) }
+fn Visit.new(arguments: Str) -> Visit {
+  Visit { process: start_command(arguments, has_terminal: true) }
 }
 
-fn Player.screen(edit self) -> Text {
-  output = @process.stdout_bytes()
-  _ = @pane.push(output[@bytes_seen..])
-  @bytes_seen = output.size
-  @pane.frame(0).text()
-}
+Visit is Watcher {
+  patience = 20s
 
-// Types the keys, and waits until the screen shows the text.
-fn Player.press(edit self, keys: Str, text: Str) {
-  @process.type_text(keys)
-  for _ in 0..2000 {
-    if @screen().contains(text) { return }
-    _ = tasks.sleep(10ms)
+  fn type_keys(self, keys: Str) { @process.type_text(keys) }
+
+  fn screen(edit self) -> Text {
+    _ = @display.catch_up(@process.stdout_bytes())
+    @display.text
   }
 
-  panic("the screen never showed {text}, but {@screen()}")
+  fn wait(edit self, time: Duration) { _ = tasks.sleep(time) }
 }
 
-fn Player.leave(self, way: Str) {
+fn Visit.leave(self, way: Str) {
   match way {
     "kill" => @process.signal(:kill)
     "term" => @process.signal(:term)
     "power" => scenarios.power_loss()
-    else => @process.type_text(way)
+    else => @type_keys(way)
   }
 
   expect @process.wait_for_exit(1s) is not none
 }
 
-fn Player.expect_refusal(self, reason: Str) {
+fn Visit.expect_refusal(self, reason: Str) {
   expect @process.wait_for_exit(1s) == 1
   complaint = @process.stderr()
   expect complaint.lines().size == 1 and complaint.contains(reason)
 }
 
-fn first_visit() -> Player {
-  var player = Player("--career career --seed 1")
-  player.press("", "Monday   Quota $550   Till $0")
-  player
+fn first_visit() -> Visit {
+  var visit = Visit("--career career --seed 1")
+  visit.press("", "Monday   Quota $550   Till $0")
+  visit
 }
 
-fn next_visit() -> Player {
-  var player = Player("--career career")
-  player.press("", "hidden weak joint")
-  player
+fn next_visit() -> Visit {
+  var visit = Visit("--career career")
+  visit.press("", "hidden weak joint")
+  visit
 }
 
-fn sell_first_chair() -> Player {
-  var player = first_visit()
-  player.press("\rw", "can stop at 84")
-  player.press(" ", "Rating  84 kg")
-  player.press("\r", "SOLD")
-  player
+fn sell_first_chair() -> Visit {
+  var visit = first_visit()
+  visit.press("\rw", "can stop at 84")
+  visit.press(" ", "Rating  84 kg")
+  visit.press("\r", "SOLD")
+  visit
 }
 
 test "--help lists the options, and a wrong command line is refused in one line" {
@@ -89,57 +85,57 @@ test "a sale is kept from the moment that it's shown, and an unloaded chair arri
   scenarios.run(main.main, autostart: false, () => {
     sell_first_chair().leave(each("kill", "power"))
     for _ in 0..2 {
-      var player = next_visit()
-      player.press("\r", "Chair 2 of 8  Zigzag chair")
-      expect player.screen().contains("Takings $84 ") and player.screen().contains("30 s")
-      player.press("d", "25 s")
-      player.press("q", "Nothing will be lost")
-      player.leave("y")
-      expect player.process.exit_code() == 0
+      var visit = next_visit()
+      visit.press("\r", "Chair 2 of 8  Zigzag chair")
+      expect visit.screen().contains("Takings $84 ") and visit.screen().contains("30 s")
+      visit.press("d", "25 s")
+      visit.press("q", "Nothing will be lost")
+      visit.leave("y")
+      expect visit.process.exit_code() == 0
     }
   })
 }
 
 test "a hurried chair's sale is kept, and one that's left in a hurry is abandoned" {
   scenarios.run(main.main, autostart: false, () => {
-    var player = first_visit()
-    expect player.screen().contains("hurry the count")
-    player.press("\rw", "can stop at 40")
-    player.press(" ", "F hurries")
-    player.press("f", "hurrying for 40 kg")
+    var visit = first_visit()
+    expect visit.screen().contains("hurry the count")
+    visit.press("\rw", "can stop at 40")
+    visit.press(" ", "F hurries")
+    visit.press("f", "hurrying for 40 kg")
     is_sold = each(true, false)
     if is_sold {
-      player.press("", "Rating  40 kg")
-      player.press("\r", "Takings $40 of $550 quota")
+      visit.press("", "Rating  40 kg")
+      visit.press("\r", "Takings $40 of $550 quota")
     }
 
-    player.leave("qy")
-    player = next_visit()
-    player.press("\r", if is_sold { "Takings $40 of $550 quota" } else { "ABANDONED" })
+    visit.leave("qy")
+    visit = next_visit()
+    visit.press("\r", if is_sold { "Takings $40 of $550 quota" } else { "ABANDONED" })
   })
 }
 
 test "a loaded chair is abandoned, however the player leaves it" {
   scenarios.run(main.main, autostart: false, () => {
     sell_first_chair().leave("kill")
-    var player = next_visit()
-    player.press("\rw", "can stop at 51")
-    player.press(" ", "Rating  50 kg")
-    if each(false, true) { player.press("s", "Load     0 kg") }
+    var visit = next_visit()
+    visit.press("\rw", "can stop at 51")
+    visit.press(" ", "Rating  50 kg")
+    if each(false, true) { visit.press("s", "Load     0 kg") }
     way = each("y", "\x03", "kill", "term", "power")
-    if way == "y" { player.press("q", "This chair will be lost") }
-    player.leave(way)
+    if way == "y" { visit.press("q", "This chair will be lost") }
+    visit.leave(way)
 
     // Its verdict waits for a visit that gets past the instructions.
     next_visit().leave("q")
-    player = next_visit()
-    player.press("\r", "ABANDONED")
-    screen = player.screen().words().list().join(" ")
+    visit = next_visit()
+    visit.press("\r", "ABANDONED")
+    screen = visit.screen().words().list().join(" ")
     expect screen.contains("Zigzag chair $ - h h h h h h Takings $84 ")
     expect screen.contains("Its weakness was a loose tenon at the foot of the post.")
     expect screen.contains("back 55 63 73 87 107 140 156 forward")
-    player.press("", "Enter move on")
-    player.press("\r", "Chair 3 of 8")
+    visit.press("", "Enter move on")
+    visit.press("\r", "Chair 3 of 8")
   })
 }
 
@@ -148,17 +144,17 @@ test "a report is settled once, and the day that N starts is saved" {
     bookmark = Bookmark { outcomes: List.filled_by(8, at => :rated(if at == 0 { 75 } else { 90 })) }
     main_host().run_function(() => career_file.create("career", Progress { seed: 1, bookmark }))
     for _ in 0..3 {
-      var player = next_visit()
-      player.press("\r", "End of shift 1 ")
-      expect player.screen().contains("Till $77 ")
-      player.leave("q")
+      var visit = next_visit()
+      visit.press("\r", "End of shift 1 ")
+      expect visit.screen().contains("Till $77 ")
+      visit.leave("q")
     }
 
-    var player = next_visit()
-    player.press("\rn", "of $750 quota")
-    player.leave("kill")
-    player = next_visit()
-    expect player.screen().contains("Tuesday   Quota $750   Till $77 ")
+    var visit = next_visit()
+    visit.press("\rn", "of $750 quota")
+    visit.leave("kill")
+    visit = next_visit()
+    expect visit.screen().contains("Tuesday   Quota $750   Till $77 ")
   })
 }
 
@@ -184,7 +180,7 @@ test "a file that can't be played is refused in one line, and no file changes" {
       ("missing/career", "no such file"),
       ("career --seed 1", "--seed"),
     ] {
-      Player("--career {arguments}").expect_refusal(reason)
+      Visit("--career {arguments}").expect_refusal(reason)
       expect all_files() == before
     }
   })
@@ -194,7 +190,7 @@ test "a second game is refused while the first plays on, until that's killed" {
   scenarios.run(main.main, autostart: false, () => {
     var first = sell_first_chair()
     before = all_files()
-    Player("--career career").expect_refusal("in use")
+    Visit("--career career").expect_refusal("in use")
     expect all_files() == before
     first.press("", "Enter move on")
     first.press("\r", "Chair 2 of 8")
@@ -221,17 +217,17 @@ test "of games that start on one file at the same time, just one plays" {
 
 test "a save that fails ends the game before its outcome is shown" {
   scenarios.run(main.main, autostart: false, () => {
-    var player = first_visit()
-    player.press("\rw", "Creak!")
+    var visit = first_visit()
+    visit.press("\rw", "Creak!")
     before = all_files()
     main_host().edit_disk((edit disk) => disk.failing_changes = [each(0, 1)])
-    expect player.process.wait_for_exit(10s) == 1
-    player.expect_refusal("can't save")
-    output = player.process.terminal_output()
+    expect visit.process.wait_for_exit(10s) == 1
+    visit.expect_refusal("can't save")
+    output = visit.process.terminal_output()
     expect not output.contains("WRECKED") and output.contains("\x1b[?1049l")
     expect all_files() == before
-    player = next_visit()
-    player.press("\r", "ABANDONED")
+    visit = next_visit()
+    visit.press("\r", "ABANDONED")
   })
 }
 
@@ -249,9 +245,9 @@ test "whatever fails, the file opens, and what was shown stands" {
       process.terminal_output()
     })
 
-    var player = next_visit()
-    player.press("\r", "Takings")
-    header = player.screen().lines()[0]
+    var visit = next_visit()
+    visit.press("\r", "Takings")
+    header = visit.screen().lines()[0]
     if shown.contains("WRECKED") { expect header.contains(" x h h h h h h h ") }
     if shown.contains("can stop at") { expect not header.contains(" h h h h h h h h ") }
   })
@@ -260,20 +256,20 @@ test "whatever fails, the file opens, and what was shown stands" {
 // Most of the faults in the test above come at a frame, so this one is just long enough for a save.
 test "whatever fails during a save, the file opens, and what was shown stands" {
   scenarios.run(main.main, autostart: false, () => {
-    var player = first_visit()
+    var visit = first_visit()
     is_wreck = each(false, true)
-    player.press("\r", "29 s")
-    if is_wreck { player.press("w", "Load   100 kg") }
+    visit.press("\r", "29 s")
+    if is_wreck { visit.press("w", "Load   100 kg") }
     shown = simulate(() => {
-      player.process.type_text("w")
-      _ = player.process.wait_for_exit(150ms)
-      player.process.signal(:kill)
-      player.process.terminal_output()
+      visit.type_keys("w")
+      _ = visit.process.wait_for_exit(150ms)
+      visit.process.signal(:kill)
+      visit.process.terminal_output()
     })
 
-    player = next_visit()
-    player.press("\r", "Takings")
-    header = player.screen().lines()[0]
+    visit = next_visit()
+    visit.press("\r", "Takings")
+    header = visit.screen().lines()[0]
     if shown.contains("WRECKED") { expect header.contains(" x h h h h h h h ") }
     if shown.contains("can stop at") { expect not header.contains(" h h h h h h h h ") }
   })
@@ -294,38 +290,38 @@ fn copy_over(path: Str, contents: [u8]) {
 
 test "what's copied over an open career is left as it is, and the next save ends the game" {
   scenarios.run(main.main, autostart: false, () => {
-    var first = Player("--career other --seed 1")
+    var first = Visit("--career other --seed 1")
     first.press("\rw", "can stop at 40")
     first.press(" ", "Rating  40 kg")
     first.press("\r", "SOLD")
     first.leave("qy")
 
-    var player = Player("--career career --seed 77")
-    player.press("\r", "29 s")
+    var visit = Visit("--career career --seed 77")
+    visit.press("\r", "29 s")
     is_career = each(true, false)
     copied = if is_career { contents_of("other") } else { List.filled(512, u8('x')) }
     copy_over("career", copied)
-    player.process.type_text("w")
-    player.expect_refusal("can't save")
+    visit.type_keys("w")
+    visit.expect_refusal("can't save")
     expect contents_of("career") == copied
     if not is_career { return }
 
-    player = next_visit()
-    expect player.screen().contains("shift 1 ")
-    player.press("\r", "Takings $40 ")
+    visit = next_visit()
+    expect visit.screen().contains("shift 1 ")
+    visit.press("\r", "Takings $40 ")
   })
 }
 
 test "a career that's copied out and back plays on" {
   scenarios.run(main.main, autostart: false, () => {
-    var player = Player("--career career --seed 77")
-    player.press("\r", "29 s")
+    var visit = Visit("--career career --seed 77")
+    visit.press("\r", "29 s")
     copy_over("career", contents_of("career"))
-    player.press("w", "can stop at")
-    player.leave("qy")
-    expect player.process.exit_code() == 0
-    player = next_visit()
-    player.press("\r", "ABANDONED")
+    visit.press("w", "can stop at")
+    visit.leave("qy")
+    expect visit.process.exit_code() == 0
+    visit = next_visit()
+    visit.press("\r", "ABANDONED")
   })
 }
 
@@ -368,22 +364,22 @@ test "whatever is done to the file, a save replaces only what this game last sav
   is_loaded: Bool,
 ) {
   scenarios.run(main.main, autostart: false, () => {
-    var player = first_visit()
+    var visit = first_visit()
     first_save = contents_of("career")
-    player.press("\r", "Chair 1 of 8")
-    if is_loaded { player.press("w", "can stop at") }
+    visit.press("\r", "Chair 1 of 8")
+    if is_loaded { visit.press("w", "can stop at") }
     last_save = contents_of("career")
     left = meddle(meddling, first_save)
 
     // The next save is of the chair's first load, or else of its wreck.
     if left == last_save {
-      player.press("w", if is_loaded { "WRECKED" } else { "can stop at" })
+      visit.press("w", if is_loaded { "WRECKED" } else { "can stop at" })
       expect contents_of("career") != last_save
     } else {
-      player.process.type_text("w")
-      _ = player.process.wait_for_exit(5s)
+      visit.type_keys("w")
+      _ = visit.process.wait_for_exit(5s)
       expect scenarios.read_file_bytes("career") == left
-      player.expect_refusal("can't save")
+      visit.expect_refusal("can't save")
     }
   })
 }
@@ -396,55 +392,55 @@ fn rename(from: Str, to: Str) {
 
 test "Q says that the file is gone, and Y then ends the game with one line, and writes nothing" {
   scenarios.run(main.main, autostart: false, () => {
-    var player = first_visit()
-    player.press("\r", "29 s")
+    var visit = first_visit()
+    visit.press("\r", "29 s")
     rename("career", "moved")
     before = all_files()
     size = each((80, 24), (60, 1))
-    player.process.resize(size.0, size.1)
-    player.press("q", "Quit?")
-    expect player.screen().contains(file_is_lost) and not player.screen().contains("will be lost")
-    player.process.type_text("y")
-    player.expect_refusal("the career isn't in its file")
+    visit.process.resize(size.0, size.1)
+    visit.press("q", "Quit?")
+    expect visit.screen().contains(file_is_lost) and not visit.screen().contains("will be lost")
+    visit.type_keys("y")
+    visit.expect_refusal("the career isn't in its file")
     expect all_files() == before
   })
 }
 
 test "the player can play on from that question, and put the file back" {
   scenarios.run(main.main, autostart: false, () => {
-    var player = first_visit()
-    player.press("\r", "29 s")
+    var visit = first_visit()
+    visit.press("\r", "29 s")
     rename("career", "moved")
-    player.press("q", file_is_lost)
-    player.press("\r", "28 s")
+    visit.press("q", file_is_lost)
+    visit.press("\r", "28 s")
     rename("moved", "career")
-    player.press("q", "Nothing will be lost")
-    player.leave("y")
-    expect player.process.exit_code() == 0
-    player = next_visit()
-    player.press("\r", "Chair 1 of 8")
-    expect player.screen().contains(" h h h h h h h h ")
+    visit.press("q", "Nothing will be lost")
+    visit.leave("y")
+    expect visit.process.exit_code() == 0
+    visit = next_visit()
+    visit.press("\r", "Chair 1 of 8")
+    expect visit.screen().contains(" h h h h h h h h ")
   })
 }
 
 // Where the player is when the file is meddled with.
 type Place = opening | machine | loaded_machine | pause | question | report
 
-fn go_to(place: Place) -> Player {
+fn go_to(place: Place) -> Visit {
   outcomes = List.filled(if place is :report { 8 } else { 0 }, Outcome.rated(90))
   progress = Progress { seed: 1, bookmark: Bookmark { outcomes } }
   main_host().run_function(() => career_file.create("career", progress))
-  var player = next_visit()
+  var visit = next_visit()
   match place {
     :opening => {}
-    :machine => player.press("\r", "Chair 1 of 8")
-    :loaded_machine => player.press("\rw", "can stop at")
-    :pause => player.press("\rp", "hidden weak joint")
-    :question => player.press("\rq", "Nothing will be lost")
-    :report => player.press("\r", "End of shift")
+    :machine => visit.press("\r", "Chair 1 of 8")
+    :loaded_machine => visit.press("\rw", "can stop at")
+    :pause => visit.press("\rp", "hidden weak joint")
+    :question => visit.press("\rq", "Nothing will be lost")
+    :report => visit.press("\r", "End of shift")
   }
 
-  player
+  visit
 }
 
 test "whatever is done to the file, Q tells the truth, and gives 0 only if the career is in it" (
@@ -452,30 +448,30 @@ test "whatever is done to the file, Q tells the truth, and gives 0 only if the c
 ) {
   scenarios.run(main.main, autostart: false, () => {
     place = each(Place.all)
-    var player = go_to(place)
+    var visit = go_to(place)
     last_save = contents_of("career")
     is_intact = meddle(meddling, last_save) == last_save
     before = all_files()
     if place is :machine | :loaded_machine | :pause {
-      player.press("q", "Quit?")
-      expect player.screen().contains(file_is_lost) == not is_intact
-      expect player.screen().contains("will be lost") == is_intact
+      visit.press("q", "Quit?")
+      expect visit.screen().contains(file_is_lost) == not is_intact
+      expect visit.screen().contains("will be lost") == is_intact
     }
 
-    player.leave(if place is :opening | :report { "q" } else { "y" })
-    expect player.process.exit_code() == if is_intact { 0 } else { 1 }
-    expect player.process.stderr().lines().size == if is_intact { 0 } else { 1 }
+    visit.leave(if place is :opening | :report { "q" } else { "y" })
+    expect visit.process.exit_code() == if is_intact { 0 } else { 1 }
+    expect visit.process.stderr().lines().size == if is_intact { 0 } else { 1 }
     expect all_files() == before
   })
 }
 
 test "Ctrl-C and signals end the game in the usual way, even if the file is gone" {
   scenarios.run(main.main, autostart: false, () => {
-    player = go_to(each(Place.all))
+    visit = go_to(each(Place.all))
     rename("career", "moved")
     (way, status) = each(("\x03", 130), ("term", 143))
-    player.leave(way)
-    expect player.process.exit_code() == status and player.process.stderr().is_empty()
+    visit.leave(way)
+    expect visit.process.exit_code() == status and visit.process.stderr().is_empty()
   })
 }
 
@@ -488,38 +484,38 @@ test "a career that an earlier version saved still opens, and is left as it was"
     saved.put_be32(0x1ee07964)
     scenarios.write_file("career", saved)
 
-    var player = next_visit()
-    expect player.screen().contains("shift 1 ")
-    expect player.screen().contains("Monday   Quota $550   Till $0 ")
+    var visit = next_visit()
+    expect visit.screen().contains("shift 1 ")
+    expect visit.screen().contains("Monday   Quota $550   Till $0 ")
     expect contents_of("career") == saved
-    player.press("\r", "ABANDONED")
-    expect player.screen().contains("Chair 2 of 8  Zigzag chair")
-    expect player.screen().contains("Takings $40 ")
+    visit.press("\r", "ABANDONED")
+    expect visit.screen().contains("Chair 2 of 8  Zigzag chair")
+    expect visit.screen().contains("Takings $40 ")
   })
 }
 
 test "putting the file back between Q and Y is in time" {
   scenarios.run(main.main, autostart: false, () => {
-    var player = first_visit()
-    player.press("\r", "29 s")
+    var visit = first_visit()
+    visit.press("\r", "29 s")
     rename("career", "moved")
-    player.press("q", file_is_lost)
+    visit.press("q", file_is_lost)
     rename("moved", "career")
-    player.leave("y")
-    expect player.process.exit_code() == 0 and player.process.stderr().is_empty()
+    visit.leave("y")
+    expect visit.process.exit_code() == 0 and visit.process.stderr().is_empty()
   })
 }
 
 test "a new file at the career's name counts as changed, even with the same bytes" {
   scenarios.run(main.main, autostart: false, () => {
-    var player = first_visit()
-    player.press("\r", "29 s")
+    var visit = first_visit()
+    visit.press("\r", "29 s")
     copy_over("twin", contents_of("career"))
     rename("twin", "career")
-    player.press("q", file_is_lost)
-    player.leave("y")
-    expect player.process.exit_code() == 1
-    expect player.process.stderr()
+    visit.press("q", file_is_lost)
+    visit.leave("y")
+    expect visit.process.exit_code() == 1
+    expect visit.process.stderr()
       == "chairs: the career isn't in its file: the file has been replaced\n"
   })
 }
