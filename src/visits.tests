@@ -231,6 +231,26 @@ test "a save that fails ends the game before its outcome is shown" {
   })
 }
 
+// Whether the disk failed a save's write, and then the write that would have undone it.
+fn was_undo_refused() -> Bool {
+  Disk.write_at.calls.last_items(2).count(call => call.result is some(:failed(_))) == 2
+}
+
+// Comes back after a game that may have loaded or wrecked its first chair. `shown` is its output.
+fn expect_career_to_keep(shown: Str) {
+  may_be_damaged = was_undo_refused()
+  var visit = Visit("--career career")
+  if may_be_damaged and visit.process.wait_for_exit(1s) is not none {
+    return visit.expect_refusal("the file is damaged")
+  }
+
+  visit.press("", "hidden weak joint")
+  visit.press("\r", "Takings")
+  header = visit.screen().lines()[0]
+  if shown.contains("WRECKED") { expect header.contains(" x h h h h h h h ") }
+  if shown.contains("can stop at") { expect not header.contains(" h h h h h h h h ") }
+}
+
 test "whatever fails, the file opens, and what was shown stands" {
   scenarios.run(main.main, autostart: false, () => {
     if each(false, true) { first_visit().leave("q") }
@@ -245,11 +265,7 @@ test "whatever fails, the file opens, and what was shown stands" {
       process.terminal_output()
     })
 
-    var visit = next_visit()
-    visit.press("\r", "Takings")
-    header = visit.screen().lines()[0]
-    if shown.contains("WRECKED") { expect header.contains(" x h h h h h h h ") }
-    if shown.contains("can stop at") { expect not header.contains(" h h h h h h h h ") }
+    expect_career_to_keep(shown)
   })
 }
 
@@ -267,11 +283,21 @@ test "whatever fails during a save, the file opens, and what was shown stands" {
       visit.process.terminal_output()
     })
 
-    visit = next_visit()
-    visit.press("\r", "Takings")
-    header = visit.screen().lines()[0]
-    if shown.contains("WRECKED") { expect header.contains(" x h h h h h h h ") }
-    if shown.contains("can stop at") { expect not header.contains(" h h h h h h h h ") }
+    expect_career_to_keep(shown)
+  })
+}
+
+test "a save that's cut short, and can't be undone, leaves a file that's refused as damaged" {
+  scenarios.run(main.main, autostart: false, () => {
+    var visit = first_visit()
+    visit.press("\r", "29 s")
+    simulate(replay: "cut_short(file_write, 1), disk_full(write, 2)", () => {
+      visit.type_keys("w")
+      visit.expect_refusal("can't save")
+    })
+
+    expect was_undo_refused()
+    Visit("--career career").expect_refusal("the file is damaged")
   })
 }
 
