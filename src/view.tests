@@ -6,6 +6,27 @@ import ./game { Game, down, left, question, right, up }
 import ./player { Machine }
 import ./ram
 
+test "the README's first chair goes as it says, for a Space at any load from 50 to 69 kg" {
+  var game = Game.of(App(1))
+  game.play("\r", 20)
+  expect game.screen().contains("Chair 1 of 8  Cafe chair")
+  game.skip("w", each(41..=53))
+  expect 50 <= game.app.shift.trial.ram.load / 1000 <= 69
+  game.skip(" ", 80)
+  kg = game.app.shift.trial.record.rating
+  expect 65 <= kg <= 84 and game.screen().contains("Rating  {kg} kg")
+  expect game.screen().contains("Creak!  The joint at the front leg is softening.")
+  expect game.picture().contains("!") and game.picture().contains("% over")
+
+  game.skip("\r", 40)
+  expect game.rows()[20..24] == [
+    "SOLD  Rated {kg} kg, and sold for ${kg}.",
+    "Its weakness was a knot at the front leg.",
+    "Limit at each lean:  back  135  112  96 [84] 74  67  61  forward",
+    "Enter move on  Q quit",
+  ]
+}
+
 test "the arrows and WASD drive the ram" {
   (press, back_off, back, forward) =
     each((up, down, left, right), ("w", "s", "a", "d"), ("W", "S", "A", "D"))
