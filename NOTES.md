@@ -1,5 +1,8 @@
 # Notes
 
+## Open questions
+- Should rule 14's exception also cover a game that's killed after the disk has written part of a save, and before it has undone that? The career is left damaged then too, though the disk never refused the undo. Only a simulated disk has done it, and surviving it would take a second copy in the file. No test allows for it, so a long search with `--for` can fail on it. To see it, pass `replay: "cut_short(file_write, 1), crash(Disk.write_at, 2)"` to `simulate` in visits.tests' "whatever fails during a save".
+
 ## Rules that must always hold
 1. No chair breaks without warning. The joint that breaks has been marked as soft for at least a second by the clock, even in a hurry, and the graph has left its dotted line.
 2. My rating is the highest whole load that the chair held for the full count, no more and no less. The lean may change during the count.
@@ -59,5 +62,5 @@ Careers:
 - An abandoned chair's verdict comes first on every return, until it has been shown. It marks no lean among the limits, and its graph is empty.
 - A shift is settled when its report comes up. From then on, the instructions give the new till and best week too. After the sack, the till that's shown is the balance that fell short.
 - A week can score $0, and that counts as a best week. The best takings include those of a shift that got me sacked.
-- The career's file is "gone or changed" if it has been moved, removed, replaced or written over during play, or can't be read. Writing the same bytes back in place is no change, but a new file at its name is one, even with the same bytes, since it doesn't have the game's lock. The game looks again when I quit, so putting the file back between Q and Y is in time.
+- A save fails, and Q calls the file "gone or changed", if it has been moved, removed, replaced or written over during play, or can't be read. Writing the same bytes back in place is no change, but a new file at its name is one, even with the same bytes, since it doesn't have the game's lock. The game looks again when I quit, so putting the file back between Q and Y is in time.
 - What couldn't be saved isn't shown, so a chair whose outcome couldn't be saved is abandoned.
